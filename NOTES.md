@@ -1,0 +1,19 @@
+# Notes
+
+## Open questions
+- **What is a page?** SPEC.md doesn't say. Here a page gives one trait for the creatures of one
+  chapter, so that a clue can be worth much to one contestant and little to another.
+- **May contestants know which pages the others hold?** Here they do, though not what's on them.
+  Without that, nobody could aim a clue at helping only themselves.
+- **What does "could have known" mean?** Here it's the first moment at which a contestant's pages,
+  the clues, the wrong answers and the earlier rounds' answers left just one creature. Hunches from
+  what the others picked, or from their silence, don't count.
+
+## Rules that must always hold
+1. The host never lies: every clue is true of the mystery creature.
+2. The full set of clues fits exactly one creature in the guide.
+3. My pages never mislead me: the mystery creature is never crossed off.
+4. The rivals don't cheat: they go by their own pages and by what everyone has seen.
+5. When several of us buzz at once, the first in the announced order answers, and that order rotates.
+6. A right answer wins the prize, a wrong one costs the penalty, and nothing else moves a score.
+7. The recap names the first moment at which each of us could have known, no sooner and no later.
