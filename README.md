@@ -1,0 +1,3 @@
+# Fingers on the Buzzer
+
+A quiz duel about invented creatures, for the terminal.

@@ -1,0 +1,91 @@
+// The field guide: the invented creatures, and the truth about each of them.
+import random
+
+pub const chapter_size = 5
+pub const creature_count = 15
+pub const trait_count = 6
+pub const value_count = 3
+
+// A creature's position in the guide.
+pub type Creature = Int where 0 <= it < creature_count
+
+// Which of its possible forms a trait takes.
+pub type Value = Int where 0 <= it < value_count
+
+// A chapter only groups creatures into pages. It's never a clue.
+pub table Chapter | title: Str {
+  marsh           | "Marsh"
+  woods           | "Woods"
+  peaks           | "Peaks"
+}
+
+pub table Trait | title: Str | verb: Str           | words: [Str; 3] {
+  coat          | "Coat"     | "is covered in"     | ["fur", "scales", "moss"]
+  diet          | "Diet"     | "feeds on"          | ["moths", "embers", "fog"]
+  voice         | "Voice"    | "sounds like a"     | ["kettle", "gong", "goose"]
+  tail          | "Tail"     | "has a tail like a" | ["fork", "fan", "spring"]
+  lair          | "Lair"     | "sleeps in"         | ["boots", "wells", "clocks"]
+  gait          | "Gait"     | "gets about by"     | ["hopping", "gliding", "rolling"]
+}
+
+pub fn Trait.word(self, value: Value) -> Str { @words[value] }
+
+// Returns the end of a sentence about a creature, such as "feeds on fog".
+pub fn Trait.phrase(self, value: Value) -> Text { "{@verb} {@word(value)}" }
+
+pub fn chapter_of(creature: Creature) -> Chapter { Chapter.all[creature / chapter_size] }
+
+// A creature's value for each trait.
+type Profile = [Value; trait_count]
+
+pub type Guide { pub readonly names: List<Text>, profiles: List<Profile> }
+  claim @profiles.size == creature_count
+  // No two creatures are alike in every trait.
+  claim every a in 0..@profiles.size {
+    every b in 0..a { @profiles[a] != @profiles[b] }
+  }
+
+pub fn Guide.generate(edit rng: random.Rng) -> Guide {
+  var profiles = List<Profile>()
+  while profiles.size < creature_count {
+    invariant profiles.size <= creature_count
+    invariant every a in 0..profiles.size {
+      every b in 0..a { profiles[a] != profiles[b] }
+    }
+
+    var profile: Profile = [0; trait_count]
+    for edit value in profile { value = rng.below(value_count) }
+    profiles.push_unique(profile)
+  }
+
+  Guide { names: invent_names(edit rng), profiles }
+}
+
+pub fn Guide.value(self, creature: Creature, trait: Trait) -> Value {
+  @profiles[creature][Int(trait)]
+}
+
+// A creature that fits every clue about the mystery creature is the mystery creature.
+pub proof fn all_clues_identify_one(guide: Guide, mystery: Creature, other: Creature) {
+  require Trait.all.all(trait => guide.value(other, trait) == guide.value(mystery, trait))
+
+  claim other == mystery
+}
+
+// No two stems start with the same three letters, so three are always enough to type.
+const stems: List<Text> = [
+  "Bram", "Blun", "Crum", "Dand", "Drib", "Fizz", "Flum", "Glim", "Grob", "Hob", "Jib", "Kip",
+  "Lump", "Mur", "Nib", "Oom", "Pud", "Plink", "Quag", "Rum", "Snor", "Skit", "Thrum", "Umb",
+  "Vex", "Wob", "Whif", "Yarn", "Zig",
+]
+
+const endings: List<Text> = [
+  "aloo", "alope", "erel", "let", "ling", "kin", "lewort", "snout", "ock", "opod", "wump", "adon",
+  "ibou", "ster", "lewisp", "ox", "igan", "beak",
+]
+
+fn invent_names(edit rng: random.Rng) -> List<Text> {
+  chosen_stems = rng.sample(stems, creature_count).sorted()
+  chosen_endings = rng.sample(endings, creature_count)
+  List.filled_by(creature_count, at => chosen_stems[at] + chosen_endings[at])
+}
