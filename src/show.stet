@@ -1,0 +1,119 @@
+// The host: the only code that knows the mystery creature, and the only code that moves play on.
+import random
+import ./board { Board, Buzz, Clue, Event, Guesses, penalty }
+import ./guide { Creature, Guide, Trait, creature_count }
+import ./pages { Deal }
+import ./seats { Seat }
+
+// Everyone opens two rounds.
+pub const round_count = 6
+
+pub type Show {
+  pub readonly guide: Guide,
+  pub readonly board: Board,
+  mystery: Creature,
+  rng: random.Rng,
+}
+  // The host never lies, in a clue or in calling an answer wrong.
+  claim every event in @board.events { is_true(event, @guide, @mystery) }
+  claim if @board.phase is :won(buzz) { buzz.guess == @mystery }
+  claim not @board.earlier_answers.has(@mystery)
+
+spec fn is_true(event: Event, guide: Guide, mystery: Creature) -> Bool {
+  match event {
+    :clue(clue) => clue.value == guide.value(mystery, clue.trait)
+    :miss(buzz) => buzz.guess != mystery
+  }
+}
+
+pub fn Show.new(seed: Int) -> Show {
+  var rng = random.new(seed)
+  guide = Guide.generate(edit rng)
+  deal = Deal.shuffle(edit rng)
+  opener = Seat.all[rng.below(Seat.all.size)]
+  mystery = choose_mystery([], edit rng)
+  Show { guide, board: Board { deal, opener, picker: opener }, mystery, rng }
+}
+
+fn choose_mystery(earlier_answers: [Creature], edit rng: random.Rng) -> Creature {
+  claim not earlier_answers.has(result)
+
+  loop {
+    creature = rng.below(creature_count)
+    if not earlier_answers.has(creature) { return creature }
+  }
+}
+
+// Gives the clue that the picker asked for, and opens the buzzers.
+pub fn Show.reveal(edit self, trait: Trait) -> Clue {
+  require @board.phase is :picking and @board.revealed(trait) is none
+  claim result.trait == trait and result.value == @guide.value(@mystery, trait)
+  claim @board.events == old @board.events + [:clue(result)]
+  claim @board.scores == old @board.scores
+
+  clue = Clue { picker: @board.picker, trait, value: @guide.value(@mystery, trait) }
+  @board.events.push(:clue(clue))
+  @board.phase = :buzzing
+  clue
+}
+
+pub type Verdict = silence | right(Buzz) | wrong(Buzz)
+
+// Judges the first of the buzzes that were made at once. After a wrong answer the buzzers open
+// again on the same clue, so that the others can think again.
+pub fn Show.settle(edit self, guesses: Guesses) -> Verdict {
+  require @board.phase is :buzzing
+  claim match (old @board).first_buzz(guesses) {
+    none => result is :silence
+    some(buzz) => result == if buzz.guess == @mystery { :right(buzz) } else { :wrong(buzz) }
+  }
+
+  claim every seat: Seat {
+    @board.score(seat) - (old @board).score(seat) == match result {
+      :right(buzz) if buzz.seat == seat => 11 - (old @board).clue_count()
+      :wrong(buzz) if buzz.seat == seat => -5
+      else => 0
+    }
+  }
+
+  buzz = @board.first_buzz(guesses) else {
+    if @board.has_clues_left() and @board.next_picker() is some(picker) {
+      @board.picker = picker
+      @board.phase = :picking
+    } else {
+      @board.phase = :unclaimed
+    }
+
+    return :silence
+  }
+
+  if buzz.guess == @mystery {
+    @board.scores[Int(buzz.seat)] += @board.prize()
+    @board.phase = :won(buzz)
+    return :right(buzz)
+  }
+
+  @board.scores[Int(buzz.seat)] -= penalty
+  @board.events.push(:miss(buzz))
+  if @board.order().is_empty() { @board.phase = :unclaimed }
+  :wrong(buzz)
+}
+
+// The mystery creature can't be read until the round is over.
+pub fn Show.answer(self) -> Creature {
+  require @board.is_over()
+
+  @mystery
+}
+
+pub fn Show.has_rounds_left(self) -> Bool { @board.round_number() < round_count }
+
+pub fn Show.start_next_round(edit self) {
+  require @board.is_over() and @has_rounds_left()
+  claim @board.scores == old @board.scores
+
+  opener = @board.opener.next()
+  earlier_answers = @board.earlier_answers + [@mystery]
+  @mystery = choose_mystery(earlier_answers, edit @rng)
+  @board = Board { ..@board, opener, picker: opener, phase: :picking, events: [], earlier_answers }
+}
