@@ -43,6 +43,7 @@ pub fn Deal.has_studied(self, seat: Seat, creature: Creature, trait: Trait) -> B
 
 // The part of the guide that one contestant has read.
 pub type Notes { cells: List<List<Value?>> }
+  claim @cells.size == creature_count and every row in @cells { row.size == trait_count }
 
 pub fn Notes.study(guide: Guide, deal: Deal, seat: Seat) -> Notes {
   // The notes hold what's on this contestant's pages, and nothing else.

@@ -2,8 +2,9 @@
 import random
 import ./board { Board, Buzz, Clue, Event, Guesses, penalty }
 import ./guide { Creature, Guide, Trait, creature_count }
-import ./pages { Deal }
+import ./pages { Deal, Notes }
 import ./seats { Seat }
+import ./view { View }
 
 // Everyone opens two rounds.
 pub const round_count = 6
@@ -42,6 +43,28 @@ fn choose_mystery(earlier_answers: [Creature], edit rng: random.Rng) -> Creature
     creature = rng.below(creature_count)
     if not earlier_answers.has(creature) { return creature }
   }
+}
+
+pub fn Show.view(self, seat: Seat) -> View {
+  claim result.seat == seat and result.board == @board
+
+  // Nobody's pages ever cross off the mystery creature.
+  claim result.is_suspect(@mystery)
+
+  View { seat, notes: Notes.study(@guide, @board.deal, seat), board: @board }
+}
+
+// Two shows look the same to a contestant if they agree on the public events and on that
+// contestant's pages, whatever their mystery creatures and their other pages are.
+pub proof fn a_view_has_no_secrets(a: Show, b: Show, seat: Seat) {
+  require a.board == b.board
+  require every creature: Creature, trait: Trait {
+    if a.board.deal.has_studied(seat, creature, trait) {
+      a.guide.value(creature, trait) == b.guide.value(creature, trait)
+    }
+  }
+
+  claim a.view(seat) == b.view(seat)
 }
 
 // Gives the clue that the picker asked for, and opens the buzzers.

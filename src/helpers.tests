@@ -1,0 +1,25 @@
+// Ways to set up a position for a test.
+import ./guide { Trait }
+import ./show { Show }
+
+// Returns a show's first round, with the buzzers open on the last of these clues.
+pub fn after_clues(seed: Int, traits: [Trait]) -> Show {
+  var show = Show.new(seed)
+  for trait in traits {
+    if show.board.revealed(trait) is not none { continue }
+    if show.board.phase is :buzzing { _ = show.settle([none, none, none]) }
+    _ = show.reveal(trait)
+  }
+
+  show
+}
+
+// Returns the mystery creature, by letting a copy of the round run out.
+pub fn mystery_of(take show: Show) -> Int {
+  while not show.board.is_over() {
+    if show.board.phase is :picking { _ = show.reveal(show.board.hidden_traits()[0]) }
+    _ = show.settle([none, none, none])
+  }
+
+  show.answer()
+}
