@@ -1,0 +1,96 @@
+import ./board { Buzz, Guesses }
+import ./helpers { after_clues, mystery_of }
+import ./show { Show }
+
+test "a rival buzzes when sure, and never on a creature that's crossed off" (
+  seed: Int,
+  seat: Seat,
+  first: Trait,
+  rest: List<Trait>,
+) {
+  show = after_clues(seed, [first] + rest)
+  view = show.view(seat)
+  if view.suspects().size == 1 { expect guess(view) == mystery_of(show) }
+  if guess(view) is some(creature) { expect view.is_suspect(creature) }
+}
+
+// Returns the same position with both opponents out, on a guess that tells this contestant nothing.
+fn left_alone(take view: View) -> View {
+  crossed_off = List.filled_by(creature_count, at => at).find_where(at => not view.is_suspect(at))
+    else panic("nothing is crossed off")
+  for seat in [view.seat.next(), view.seat.next().next()] {
+    view.board.events.push(:miss(Buzz { seat, guess: crossed_off }))
+  }
+
+  view
+}
+
+test "at the same odds, a rival gambles more when others could get in first" {
+  var in_company = 0, alone = 0
+  for seed in 0..200 {
+    show = after_clues(seed, Trait.all[..4])
+    view = show.view(show.board.order()[0])
+    if view.suspects().size == 1 { continue }
+
+    expect weigh(view).if_buzzing == weigh(left_alone(view)).if_buzzing
+    expect weigh(view).if_waiting <= weigh(left_alone(view)).if_waiting
+    if guess(view) is not none { in_company += 1 }
+    if guess(left_alone(view)) is not none { alone += 1 }
+  }
+
+  expect in_company > 2 * alone
+}
+
+test "a rival opens with a trait on which they're the expert" {
+  var expert_picks = 0
+  for seed in 0..50 {
+    show = Show.new(seed)
+    view = show.view(show.board.picker)
+    if pages_held(view, view.seat, pick(view)) == 3 { expert_picks += 1 }
+  }
+
+  expect expert_picks >= 45
+}
+
+// Ways for a test to play your seat.
+type Style = like_a_rival | picks_blindly | waits_until_sure | buzzes_at_once
+
+fn pick_in(style: Style, view: View) -> Trait {
+  if view.seat is :you and style is :picks_blindly { return view.board.hidden_traits()[0] }
+  pick(view)
+}
+
+fn guess_in(style: Style, view: View) -> Creature? {
+  if view.seat is not :you { return guess(view) }
+  match style {
+    :like_a_rival | :picks_blindly => guess(view)
+    :waits_until_sure => if view.suspects() is [only] { only } else { none }
+    :buzzes_at_once => view.best_lead().creature
+  }
+}
+
+fn play(seed: Int, style: Style) -> Show {
+  var show = Show.new(seed)
+  loop {
+    match show.board.phase {
+      :picking => _ = show.reveal(pick_in(style, show.view(show.board.picker)))
+      :buzzing => {
+        var guesses: Guesses = [none; 3]
+        for seat in show.board.order() { guesses[Int(seat)] = guess_in(style, show.view(seat)) }
+        _ = show.settle(guesses)
+      }
+      :won(_) | :unclaimed => {
+        if not show.has_rounds_left() { return show }
+        show.start_next_round()
+      }
+    }
+  }
+}
+
+test "over many shows, both rivals beat careless play" {
+  set_time_limit(120s)
+  style = each(Style.picks_blindly, Style.waits_until_sure, Style.buzzes_at_once)
+  shows = List.filled_by(60, seed => play(seed, style))
+  totals = Seat.all.map(seat => shows.sum(show => show.board.score(seat)))
+  expect totals[0] < totals[1] and totals[0] < totals[2]
+}
