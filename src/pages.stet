@@ -6,35 +6,35 @@ import ./seats { Seat }
 
 // Which pages each contestant holds. This is public, and says nothing of what's on them.
 pub type Deal {
-  // For each trait and chapter, the one contestant who didn't get that page.
-  left_out: [[Seat; 3]; trait_count],
+  held: [[[Bool; 3]; trait_count]; 3],  // by seat, trait and chapter
 }
 
-// Everyone is the expert on two traits, with all three of their pages. The expert's rivals split
-// those pages two to one, which leaves everyone with four of each creature's six traits.
+// Everyone is the expert on two traits, with all three of their pages. Of the other two
+// contestants, one has some of those pages and one has none. That leaves everyone with three of
+// each creature's six traits.
 pub fn Deal.shuffle(edit rng: random.Rng) -> Deal {
-  var traits = copy Trait.all, left_out = [[Seat.you; 3]; trait_count]
+  var traits = copy Trait.all, held = [[[false; 3]; trait_count]; 3]
   rng.shuffle(edit traits)
-  for half, three_traits in traits.chunks(3).list() {
-    odd_chapter = rng.below(3)
-    for at, trait in three_traits {
-      expert = Seat.all[at]
-      for chapter, edit seat in left_out[Int(trait)] {
-        // The two halves favor opposite neighbors.
-        seat = if (chapter == odd_chapter) == (half == 0) {
-          expert.next()
-        } else {
-          expert.next().next()
-        }
+  odd_chapter = rng.below(Chapter.all.size)
+  for at, expert in Seat.all {
+    first = Int(traits[2 * at])
+    second = Int(traits[2 * at + 1])
+    for chapter in 0..Chapter.all.size {
+      held[Int(expert)][first][chapter] = true
+      held[Int(expert)][second][chapter] = true
+      if chapter == odd_chapter {
+        held[Int(expert.next())][first][chapter] = true
+      } else {
+        held[Int(expert.next().next())][second][chapter] = true
       }
     }
   }
 
-  Deal { left_out }
+  Deal { held }
 }
 
 pub fn Deal.holds(self, seat: Seat, chapter: Chapter, trait: Trait) -> Bool {
-  @left_out[Int(trait)][Int(chapter)] != seat
+  @held[Int(seat)][Int(trait)][Int(chapter)]
 }
 
 pub fn Deal.has_studied(self, seat: Seat, creature: Creature, trait: Trait) -> Bool {

@@ -10,7 +10,7 @@ const foresight = 3
 
 // What a point that may come later is worth, beside one now. Juno is jumpy, and Otto is careful.
 table patience(seat: Seat) -> F64 {
-  :juno => 0.5
+  :juno => 0.7
   :otto => 1.25
   :you  => 1.0
 }
