@@ -1,0 +1,27 @@
+import ./show { Show }
+
+const names: List<Text> = ["Bramkin", "Dribox", "Niblet"]
+
+expect parse("", names) == :wait and parse(" \t", names) == :wait
+expect parse("QUIT", names) == :quit
+expect parse("d", names) == :pick(:diet) and parse("pick Tail", names) == :pick(:tail)
+expect parse("dri", names) == :buzz(1) and parse(" Buzz  NIBLET ", names) == :buzz(2)
+expect parse("1", names) == :buzz(0) and parse("buzz 3", names) == :buzz(2)
+
+test "a slip is never taken for a buzz" {
+  line = each("0", "4", "-9223372036854775808", "n", "ni", "niblets", "buzz", "1 2", "pick 1", "é")
+  expect parse(line, names) == :unknown
+}
+
+test "every creature can be named by its number, its name or three letters" (
+  seed: Int,
+  creature: Creature,
+) {
+  show = Show.new(seed)
+  name = show.guide.names[creature]
+  expect parse("{creature + 1}", show.guide.names) == :buzz(creature)
+  expect parse(name, show.guide.names) == :buzz(creature)
+  expect parse(name.first_bytes(3), show.guide.names) == :buzz(creature)
+}
+
+test "any line at all can be read" (line: Text) { expect parse(line, names) succeeds }
