@@ -1,6 +1,6 @@
 import cli
-import random
-import ./guide { Guide }
+import io
+import ./game
 
 // Fingers on the Buzzer: a quiz duel about invented creatures.
 data Options {
@@ -11,7 +11,9 @@ Options is cli.Cli { seed as "--seed NUMBER" }
 
 fn main() -> u8 {
   options = cli.read<Options>("buzzer") catch e { return cli.report(e) }
-  var rng = random.new(options.seed else Random.below(1_000_000))
-  for name in Guide.generate(edit rng).names { Console.print(name) }
+  game.play(options.seed else Random.below(1_000_000)) catch e {
+    return io.report(1, "buzzer: {e}")
+  }
+
   0
 }

@@ -1,0 +1,137 @@
+// Plays a show at the terminal, a line at a time.
+import io
+import ./board { Guesses }
+import ./commands { Command }
+import ./guide { Creature, Trait }
+import ./narration
+import ./rivals
+import ./screens
+import ./show { Show }
+
+// The player typed quit, or their input ended.
+type PlayerLeft {}
+
+pub fn play(seed: Int) {
+  var show = Show.new(seed), input = io.stdin()
+  play_show(edit show, edit input, seed) catch PlayerLeft(_) {
+    say("You leave the studio. Scores: {screens.scores(show.board)}.")
+  }
+}
+
+// Prints a paragraph, with a blank line above it.
+fn say(text: Str) { Console.print("\n{text}") }
+
+fn play_show(edit show: Show, edit input: io.Reader, seed: Int) {
+  Console.print(narration.welcome(seed))
+  say(narration.help())
+  loop {
+    pause(show, edit input, "Press Enter for round {show.board.round_number()}.")
+    play_round(edit show, edit input)
+    if not show.has_rounds_left() { break }
+    say("Scores: {screens.scores(show.board)}.")
+    show.start_next_round()
+  }
+
+  say(narration.final_result(show.board))
+}
+
+fn play_round(edit show: Show, edit input: io.Reader) {
+  say(narration.round_heading(show.board))
+  if show.board.round_number() == 1 or show.board.picker is :you { show_notes(show) }
+  loop {
+    match show.board.phase {
+      :picking => give_clue(edit show, edit input)
+      :buzzing => open_buzzers(edit show, edit input)
+      :won(_) | :unclaimed => break
+    }
+  }
+
+  say(narration.answer(show.guide, show.answer()))
+}
+
+fn give_clue(edit show: Show, edit input: io.Reader) {
+  picker = show.board.picker
+  trait = if picker is :you { ask_pick(show, edit input) } else { rivals.pick(show.view(picker)) }
+
+  // allow(slow-guard): a round has at most nine events to look through.
+  clue = show.reveal(trait)
+  say(narration.clue(clue, show.board))
+}
+
+// Everyone decides before anything is settled, so nobody learns of another's buzz in time to use
+// it.
+fn open_buzzers(edit show: Show, edit input: io.Reader) {
+  before = show.board
+  Console.print(narration.order(before))
+  var guesses: Guesses = [none; 3]
+  for seat in before.order() {
+    guesses[Int(seat)] = match seat {
+      :you => ask_guess(show, edit input)
+      :juno | :otto => rivals.guess(show.view(seat))
+    }
+  }
+
+  match show.settle(guesses) {
+    :silence => Console.print("Nobody buzzes.")
+    :right(buzz) => {
+      say(narration.buzzes(before, guesses, buzz, show.guide.names))
+      Console.print(narration.right(buzz, before))
+    }
+    :wrong(buzz) => {
+      say(narration.buzzes(before, guesses, buzz, show.guide.names))
+      Console.print(narration.wrong(buzz))
+    }
+  }
+}
+
+fn ask_pick(show: Show, edit input: io.Reader) -> Trait {
+  hidden = show.board.hidden_traits()
+  if hidden is [only] { return only }
+
+  say(screens.pages(show.board.deal, hidden))
+  choices = narration.listed(hidden.map(trait => copy trait.title), "or")
+  loop {
+    match ask(show, edit input, "Your pick: {choices}?") {
+      :pick(trait) if hidden.has(trait) => return trait
+      :pick(trait) => say("{trait.title} has been revealed already.")
+      :buzz(_) => say("The buzzers are off until the next clue.")
+      else => say("Type a trait, or help.")
+    }
+  }
+}
+
+fn ask_guess(show: Show, edit input: io.Reader) -> Creature? {
+  say(screens.suspects(show.view(:you), show.guide.names))
+  loop {
+    match ask(show, edit input, "Buzz? Type a creature's number or name, or press Enter to wait.") {
+      :wait => return none
+      :buzz(creature) => return creature
+      :pick(_) => say("It isn't time to pick a clue.")
+      else => say("That isn't a creature in the guide. Type help for the commands.")
+    }
+  }
+}
+
+fn pause(show: Show, edit input: io.Reader, prompt: Str) {
+  while ask(show, edit input, prompt) is not :wait {}
+}
+
+// Deals with the commands that work at any prompt, and returns the first other one.
+fn ask(show: Show, edit input: io.Reader, prompt: Str) -> Command {
+  loop {
+    say(prompt)
+    line = input.read_line() else fail PlayerLeft {}
+    match commands.parse(line.utf8_lossy(), show.guide.names) {
+      :notes => show_notes(show)
+      :pages => say(screens.pages(show.board.deal, Trait.all))
+      :help => say(narration.help())
+      :quit => fail PlayerLeft {}
+      other => return other
+    }
+  }
+}
+
+fn show_notes(show: Show) {
+  say("Your notes. A dot stands for a page that you didn't get.")
+  say(screens.notes(show.view(:you), show.guide.names))
+}

@@ -1,0 +1,80 @@
+// These tests run the real main on a simulated machine. In show 7 you pick first, and the first
+// mystery creature is number 7, the Kipkin.
+import server/scenarios { becomes_true, run_command, start_command }
+
+// Returns what a show prints when it's given these lines, after the Enter that starts it.
+fn transcript(lines: [Text], seed: Int = 7) -> Text {
+  var output = ""
+  scenarios.run(main, autostart: false, () => {
+    result = run_command("--seed={seed}", input: "\n" + lines.map(line => "{line}\n").join(""))
+    expect result.exit_code == 0 and result.stderr == ""
+    output = result.stdout
+  })
+
+  output
+}
+
+test "a right answer wins the prize" with scenarios {
+  output = transcript(["voice", "kipkin"])
+  expect output.contains("Clue 1, for 10 points. You pick Voice: \"It sounds like a goose.\"\n")
+  expect output.contains("Buzzer order: Juno, then Otto, then you.\n")
+  expect output.contains("BZZT! You say \"Kipkin!\"\nRight! You win 10 points.\n")
+  expect output.ends_with("You leave the studio. Scores: You 10, Juno 0, Otto 0.\n")
+}
+
+test "a wrong answer costs the penalty, and the rivals finish the round" with scenarios {
+  output = transcript(["voice", "1"])
+  expect output.contains("BZZT! You say \"Blunlewisp!\"\nWrong! You lose 5 points")
+  expect output.count("Buzz? ") == 1 and output.contains("It was the Kipkin.")
+  expect output.contains("Scores: You -5, ")
+}
+
+test "when you and a rival buzz at once, the announced order decides" with scenarios {
+  output = transcript(["voice", "", "", "7"])
+  expect output.contains("Buzzer order: you, then Juno, then Otto.\n")
+  expect output.contains("It's you and Otto at once, so the order decides.\nYou say \"Kipkin!\"")
+  expect output.ends_with("Scores: You 8, Juno 0, Otto 0.\n")
+}
+
+test "a line that doesn't fit the question costs nothing" with scenarios {
+  output = transcript(["7", "wings", "help", "pages", "notes", "voice", "lair", "16", "quit", "7"])
+  expect output.contains("The buzzers are off") and output.contains("Type a trait, or help.")
+  expect output.contains("It isn't time to pick") and output.contains("That isn't a creature")
+  expect output.count("To pick ") == 2 and output.count("Your notes.") == 2
+  expect output.ends_with("You leave the studio. Scores: You 0, Juno 0, Otto 0.\n")
+}
+
+test "each question is printed before its answer is read" with scenarios {
+  scenarios.run(main, autostart: false, () => {
+    process = start_command("--seed 7")
+    expect becomes_true(1s, () => process.stdout().ends_with("Press Enter for round 1.\n"))
+    process.type_text("\n")
+    expect becomes_true(1s, () => process.stdout().ends_with("Lair or Gait?\n"))
+    process.type_text("quit\n")
+    expect process.wait_for_exit(1s) == 0
+  })
+}
+
+// Adds up what the host said that this contestant won and lost.
+fn announced_points(output: Str, name: Str) -> Int {
+  output.lines().sum(line => match line.words().list() {
+    ["Right!", who, _, points, ..] if who == name => points.to_int() else panic("not a number")
+    ["Wrong!", who, _, points, ..] if who == name => -(points.to_int() else panic("not a number"))
+    else => 0
+  })
+}
+
+test "whatever you play, the show ends with the scores that were announced" with scenarios {
+  seed = each(0..12)
+  var lines = List<Text>()
+  for turn in 0..60 {
+    lines.append(["c", "d", "v", "t", "l", "g"])
+    lines.push(if (turn + seed) % 4 == 0 { "{turn % 15 + 1}" } else { "" })
+  }
+
+  output = transcript(lines, seed)
+  scores = ["You", "Juno", "Otto"].map(name => "{name} {announced_points(output, name)}")
+  expect output.contains("Final scores: {scores.join(", ")}.\n")
+  expect output.count("It was the ") == 6
+  expect output.lines().all(line => line.size <= 80)
+}
