@@ -22,6 +22,7 @@ pub fn View.is_suspect(self, creature: Creature) -> Bool {
 
 pub fn View.suspects(self) -> List<Creature> {
   claim every creature: Creature { result.has(creature) == @is_suspect(creature) }
+  claim every at in 1..result.size { result[at - 1] < result[at] }
 
   var suspects = List<Creature>()
   for creature in 0..creature_count {
