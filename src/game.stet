@@ -4,6 +4,7 @@ import ./board { Guesses }
 import ./commands { Command }
 import ./guide { Creature, Trait }
 import ./narration
+import ./recap
 import ./rivals
 import ./screens
 import ./show { Show }
@@ -32,12 +33,19 @@ fn play_show(edit show: Show, edit input: io.Reader, seed: Int) {
     show.start_next_round()
   }
 
+  say("The host opens the whole guide at last.")
+  say(screens.whole_guide(show.guide))
   say(narration.final_result(show.board))
 }
 
 fn play_round(edit show: Show, edit input: io.Reader) {
   say(narration.round_heading(show.board))
-  if show.board.round_number() == 1 or show.board.picker is :you { show_notes(show) }
+  if show.board.round_number() == 1 {
+    show_notes(show)
+  } else if show.board.picker is :you {
+    show_suspects(show)
+  }
+
   loop {
     match show.board.phase {
       :picking => give_clue(edit show, edit input)
@@ -47,6 +55,7 @@ fn play_round(edit show: Show, edit input: io.Reader) {
   }
 
   say(narration.answer(show.guide, show.answer()))
+  say(recap.describe(show))
 }
 
 fn give_clue(edit show: Show, edit input: io.Reader) {
@@ -101,7 +110,7 @@ fn ask_pick(show: Show, edit input: io.Reader) -> Trait {
 }
 
 fn ask_guess(show: Show, edit input: io.Reader) -> Creature? {
-  say(screens.suspects(show.view(:you), show.guide.names))
+  show_suspects(show)
   loop {
     match ask(show, edit input, "Buzz? Type a creature's number or name, or press Enter to wait.") {
       :wait => return none
@@ -135,3 +144,5 @@ fn show_notes(show: Show) {
   say("Your notes. A dot stands for a page that you didn't get.")
   say(screens.notes(show.view(:you), show.guide.names))
 }
+
+fn show_suspects(show: Show) { say(screens.suspects(show.view(:you), show.guide.names)) }

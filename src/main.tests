@@ -75,6 +75,6 @@ test "whatever you play, the show ends with the scores that were announced" with
   output = transcript(lines, seed)
   scores = ["You", "Juno", "Otto"].map(name => "{name} {announced_points(output, name)}")
   expect output.contains("Final scores: {scores.join(", ")}.\n")
-  expect output.count("It was the ") == 6
+  expect output.count("It was the ") == 6 and output.count("Recap: ") == 6
   expect output.lines().all(line => line.size <= 80)
 }

@@ -9,8 +9,8 @@ pub fn welcome(seed: Int) -> Text {
   """
     FINGERS ON THE BUZZER (show {seed})
 
-    You face Juno, who likes a gamble, and Otto, who doesn't. Each of you has
-    studied a different half of the field guide.
+    You face Juno, who likes a gamble, and Otto, who likes to be sure. Each of you
+    has studied a different half of the field guide.
     """
 }
 

@@ -1,7 +1,7 @@
 // The tables that the player reads. None is wider than 80 columns.
 import unicode
 import ./board { Board }
-import ./guide { Chapter, Creature, Trait, chapter_of, creature_count }
+import ./guide { Chapter, Creature, Guide, Trait, chapter_of, creature_count }
 import ./pages { Deal }
 import ./seats { Seat }
 import ./view { View }
@@ -39,8 +39,18 @@ fn studied_cells(view: View, creature: Creature) -> List<Text> {
 
 // Everything on this contestant's pages.
 pub fn notes(view: View, names: [Text]) -> Text {
+  full_table(names, creature => studied_cells(view, creature))
+}
+
+pub fn whole_guide(guide: Guide) -> Text {
+  full_table(guide.names, creature => {
+    Trait.all.map(trait => copy trait.word(guide.value(creature, trait)))
+  })
+}
+
+fn full_table(names: [Text], cells: fn(Int) -> List<Text>) -> Text {
   everyone: List<Creature> = List.filled_by(creature_count, creature => creature)
-  creature_table(names, [trait_heading()], everyone, creature => studied_cells(view, creature))
+  creature_table(names, [trait_heading()], everyone, cells)
 }
 
 // The creatures that this contestant can't cross off, under the clues so far.

@@ -1,0 +1,91 @@
+// The look back at the end of each round.
+import ./guide { Creature }
+import ./hindsight
+import ./narration
+import ./rivals
+import ./screens
+import ./seats { Seat }
+import ./show { Show }
+import ./view { View }
+
+pub fn describe(show: Show) -> Text {
+  views = Seat.all.map(seat => show.view(seat))
+  lines = views.map(view => when_known(show, view)) + gambles(show)
+  heading = "Recap: everyone's number of suspects, and their odds on the right one."
+  [heading, timeline(show, views), lines.join("\n")].join("\n\n")
+}
+
+fn timeline(show: Show, views: [View]) -> Text {
+  var rows: List<List<Text>> = [["", ""] + Seat.all.map(seat => copy seat.title)]
+  for moment in 0..=show.board.events.size {
+    then = views.map(view => hindsight.rewind(view, moment))
+    label: List<Text> = match then[0].board.events.last() {
+      none => ["Start", ""]
+      some(:clue(clue)) => [
+        "Clue {then[0].board.clue_count()}",
+        "{narration.does(clue.picker, "pick")} {clue.trait.title}: {clue.trait.word(clue.value)}",
+      ]
+      some(:miss(buzz)) => [
+        "Wrong",
+        "{narration.does(buzz.seat, "say")} {show.guide.names[buzz.guess]}",
+      ]
+    }
+
+    rows.push(label + then.map(view => standing(view, show.answer())))
+  }
+
+  screens.format_table(rows, [:left, :left, :right, :right, :right])
+}
+
+fn standing(view: View, answer: Creature) -> Text {
+  leads = view.leads()
+  lead = leads.first_where(each => each.creature == answer)
+    else panic("the mystery creature is always a suspect")
+  "{leads.size} {"({screens.percent(lead.chance)})".pad_start(6)}"
+}
+
+fn when_known(show: Show, view: View) -> Text {
+  who = view.seat.title
+  moment = hindsight.first_certain_moment(view) else return "{who} {what_was_missing(show, view)}."
+  then = hindsight.rewind(view, moment).board
+  when = match then.events.last() {
+    some(:clue(_)) => "at clue {then.clue_count()}"
+    some(:miss(buzz)) => "once {show.guide.names[buzz.guess]} was ruled out"
+    none => panic("every round starts with at least ten suspects")
+  }
+
+  outcome = if show.board.phase is :won(buzz) and buzz.seat == view.seat {
+    "and won the round"
+  } else if then.is_out(view.seat) {
+    "but was already out"
+  } else {
+    "but missed out"
+  }
+
+  "{who} could have known {when}, {outcome}."
+}
+
+fn what_was_missing(show: Show, view: View) -> Text {
+  traits = hindsight.missing_clues(view, show.guide, show.answer())
+    else return "could never have been sure, even with all six clues"
+  titles = narration.listed(traits.map(trait => copy trait.title), "and")
+  "needed {traits.size.with_noun("more clue", "more clues")} to be sure: {titles}"
+}
+
+// Shows the thinking behind each answer that a rival gave without being sure.
+fn gambles(show: Show) -> List<Text> {
+  var answered = List<(Seat, Size)>()
+  for moment, event in show.board.events {
+    if event is :miss(buzz) { answered.push((buzz.seat, moment)) }
+  }
+
+  if show.board.phase is :won(buzz) { answered.push((buzz.seat, show.board.events.size)) }
+
+  answered.filter_map(((seat, moment)) => {
+    then = hindsight.rewind(show.view(seat), moment)
+    if seat is :you or then.suspects().size == 1 { return none }
+    dilemma = rivals.weigh(then)
+    "{seat.title} gambled at {screens.percent(dilemma.lead.chance)}, rating a buzz at "
+      + "{dilemma.if_buzzing.to_fixed(1)} points and a wait at {dilemma.if_waiting.to_fixed(1)}."
+  })
+}

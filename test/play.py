@@ -1,0 +1,81 @@
+#!/usr/bin/env python3
+"""Plays whole shows against the built program, $PROGRAM, through pipes and a line at a time.
+
+Each transcript is then checked against the whole guide, which is printed at the end.
+"""
+import os
+import re
+import signal
+import subprocess
+
+TRAITS = ["Coat", "Diet", "Voice", "Tail", "Lair", "Gait"]
+SEATS = ["You", "Juno", "Otto"]
+ROW = re.compile(r"^  (?:Marsh|Woods|Peaks)? +\d+  (\w+) +(.*)$", re.M)
+
+
+def play(seed):
+    """Picks the first trait on offer, and buzzes at even odds or better."""
+    game = subprocess.Popen([os.environ["PROGRAM"], f"--seed={seed}"], text=True,
+                            stdin=subprocess.PIPE, stdout=subprocess.PIPE)
+    transcript, leads = "", []
+    for line in game.stdout:
+        transcript += line
+        assert line.endswith("\n") and len(line) <= 81, line
+        if "MYSTERY" in line:
+            leads = []
+        elif line.endswith("%\n"):
+            leads.append((int(line.split()[-1][:-1]), ROW.match(line)[1]))
+        elif line.startswith("Press Enter"):
+            print(file=game.stdin, flush=True)
+        elif line.startswith("Your pick:"):
+            print(line.split()[2].strip(","), file=game.stdin, flush=True)
+        elif line.startswith("Buzz?"):
+            odds, name = max(leads)
+            print(name if odds >= 50 else "", file=game.stdin, flush=True)
+    assert game.wait() == 0
+    return transcript
+
+
+def check_round(text, guide):
+    answer = re.search(r"It was the (\w+)\.", text)[1]
+    out, order, picker = set(), [], None
+    for line in text.split("Recap:")[0].splitlines():
+        if clue := re.match(r'Clue \d, .* (\w+) picks? (\w+): ".* (\w+)\."', line):
+            assert guide[answer][TRAITS.index(clue[2])] == clue[3], line
+            assert picker is None or clue[1] == order[0], line
+            picker = clue[1]
+        elif line.startswith("Buzzer order:"):
+            order = re.findall("You|Juno|Otto", line.title())
+            around = (SEATS * 2)[SEATS.index(picker) + 1:][:3]
+            assert order == [seat for seat in around if seat not in out], line
+        elif "at once" in line:
+            buzzers = re.findall("You|Juno|Otto", line.title())
+            first = min(buzzers, key=order.index)
+            assert f"{line}\n{first} say" in text, line
+        elif buzz := re.search(r'(\w+) says? "(\w+)!"', line):
+            assert buzz[1] not in out, line
+            verdict = "Right" if buzz[2] == answer else "Wrong"
+            assert f"{line}\n{verdict}! {buzz[1]} " in text, line
+            out.add(buzz[1])
+
+    for suspects in re.findall(r"MYSTERY.*?\n\n", text, re.S):
+        assert f" {answer} " in suspects, suspects
+
+
+def check_show(transcript):
+    played, ending = transcript.split("The host opens the whole guide")
+    guide = {name: tuple(cells.split()) for name, cells in ROW.findall(ending)}
+    assert len(guide) == len(set(guide.values())) == 15
+    for name, cells in ROW.findall(played):
+        assert all(cell in (".", truth) for cell, truth in zip(cells.split(), guide[name])), name
+
+    rounds = played.split("=== Round")[1:]
+    assert len(rounds) == 6
+    for text in rounds:
+        check_round(text, guide)
+
+
+signal.alarm(120)  # A prompt that's never flushed would otherwise hang the test.
+for seed in [*range(40), -2**63, 2**63 - 1]:
+    check_show(play(seed))
+assert play(3) == play(3)
