@@ -17,3 +17,18 @@
 5. When several of us buzz at once, the first in the announced order answers, and that order rotates.
 6. A right answer wins the prize, a wrong one costs the penalty, and nothing else moves a score.
 7. The recap names the first moment at which each of us could have known, no sooner and no later.
+
+## Other rules that a player would notice
+- Everyone has nine of the 18 pages: all three on two traits, two on a third and one on a fourth.
+- Half a guide isn't always enough, so a contestant may be left guessing even after all six clues.
+- The guide and the pages last the whole show. No creature is the answer twice, so earlier answers
+  are crossed off for everyone.
+- The seed chooses who opens the first round, and then the opening pick rotates.
+- The pick skips anyone who is out. If it's yours and only one trait is left, it's made for you.
+- A buzz that loses to the order costs nothing. After a wrong answer the buzzers open again on the
+  same clue, for the same prize, and everyone who is still in decides afresh.
+- A buzz on a creature that's already crossed off is judged like any other. A line that names no
+  creature costs nothing, and the question is asked again.
+- Nobody wins a round if everyone is out, or if nobody buzzes after the sixth clue.
+- Scores can go below zero, and contestants who tie for the best one share the trophy.
+- `quit`, or the end of the input, prints the scores so far and exits with 0. Nothing is saved.
