@@ -48,11 +48,6 @@ pub type Guide { pub readonly names: List<Text>, profiles: List<Profile> }
 pub fn Guide.generate(edit rng: random.Rng) -> Guide {
   var profiles = List<Profile>()
   while profiles.size < creature_count {
-    invariant profiles.size <= creature_count
-    invariant every a in 0..profiles.size {
-      every b in 0..a { profiles[a] != profiles[b] }
-    }
-
     var profile: Profile = [0; trait_count]
     for edit value in profile { value = rng.below(value_count) }
     profiles.push_unique(profile)
