@@ -3,6 +3,7 @@
 
 Each transcript is then checked against the whole guide, which is printed at the end.
 """
+import hashlib
 import os
 import re
 import signal
@@ -75,7 +76,16 @@ def check_show(transcript):
         check_round(text, guide)
 
 
+def fingerprint(transcripts):
+    """Sums up the clues, buzzes and scores, so that a show's number keeps meaning the same show."""
+    lines = re.findall(r"^(?:Clue|BZZT|\w+ says? |Nobody|Right|Wrong|Scores|Final).*",
+                       "".join(transcripts), re.M)
+    return hashlib.sha256("\n".join(lines).encode()).hexdigest()[:16]
+
+
 signal.alarm(120)  # A prompt that's never flushed would otherwise hang the test.
-for seed in [*range(40), -2**63, 2**63 - 1]:
-    check_show(play(seed))
+transcripts = [play(seed) for seed in [*range(40), -2**63, 2**63 - 1]]
+for transcript in transcripts:
+    check_show(transcript)
 assert play(3) == play(3)
+assert fingerprint(transcripts) == "fce002e741853f59", fingerprint(transcripts)
