@@ -36,6 +36,21 @@ test "when you and a rival buzz at once, the announced order decides" with scena
   expect output.ends_with("Scores: You 8, Juno 0, Otto 0.\n")
 }
 
+test "the recap counts a rival's patience in the worth of a wait" with scenarios {
+  var output = transcript(["", "", "", "lair", "pudibou"], seed: 181)
+  expect output.contains("Juno gambled at 60%, rating a buzz at 3.4 points and a wait at 3.3.\n")
+  expect output.contains("Otto gambled at 75%, rating a buzz at 3.3 points and a wait at 3.1.\n")
+  expect output.ends_with("Scores: You -5, Juno -5, Otto 6.\n")
+
+  output = transcript(["voice", "pudlewort"], seed: 42)
+  expect output.contains("Juno gambled at 60%, rating a buzz at 2.2 points and a wait at 1.7.\n")
+  expect output.ends_with("Scores: You -5, Juno 7, Otto 0.\n")
+
+  output = transcript(["", "", "lair", ""], seed: 61)
+  expect output.contains("Juno gambled at 60%, rating a buzz at 2.8 points and a wait at 2.1.\n")
+  expect output.ends_with("Scores: You 0, Juno 8, Otto 0.\n")
+}
+
 test "a line that doesn't fit the question costs nothing" with scenarios {
   output = transcript(["7", "wings", "help", "pages", "notes", "voice", "lair", "16", "quit", "7"])
   expect output.contains("The buzzers are off") and output.contains("Type a trait, or help.")
