@@ -22,6 +22,11 @@ pub fn weigh(view: View) -> Dilemma uses nothing { weigh_ahead(view, foresight) 
 
 // Returns the creature to name, or none to wait.
 pub fn guess(view: View) -> Creature? uses nothing {
+  // Short of being sure, a rival goes by the two figures that `weigh` reports, and nothing else.
+  claim if view.suspects().size != 1 {
+    (result is none) == (weigh(view).if_buzzing <= weigh(view).if_waiting)
+  }
+
   // However patient they are, there's nothing to wait for once they're sure.
   if view.suspects() is [only] { return only }
 
