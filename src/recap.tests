@@ -6,7 +6,7 @@ import ./rivals { Dilemma }
 // In show 7 the mystery creature is Kipkin (6). Voice and Diet leave you with it and Snoropod (10).
 test "the recap follows the round, and says when each could have known" {
   var show = after_clues(7, [:voice, :diet])
-  _ = show.settle([none, 10, none])
+  _ = show.settle([none, 10, none])  // Juno is made to buzz. In a real show she'd wait here.
   _ = show.settle([6, none, none])
   expect describe(show).lines() == [
     "Recap: everyone's number of suspects, and their odds on the right one.",
@@ -20,7 +20,7 @@ test "the recap follows the round, and says when each could have known" {
     "You could have known once Snoropod was ruled out, and won the round.",
     "Juno needed 2 more clues to be sure: Coat and Tail.",
     "Otto needed 2 more clues to be sure: Coat and Gait.",
-    "Juno gambled at 25%, rating a buzz at -1.5 points and a wait at 0.7.",
+    "Juno gambled at 25%, rating a buzz at -1.5 points and a wait at 0.5.",
   ]
 }
 

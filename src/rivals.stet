@@ -18,7 +18,11 @@ table patience(seat: Seat) -> F64 {
 // The points that a contestant expects from each choice, if nobody earlier in the order buzzes.
 pub data Dilemma { lead: Lead, if_buzzing: F64, if_waiting: F64 }
 
-pub fn weigh(view: View) -> Dilemma uses nothing { weigh_ahead(view, foresight) }
+// Returns the figures that a rival decides by, with their patience counted in the worth of a wait.
+pub fn weigh(view: View) -> Dilemma uses nothing {
+  expected = weigh_ahead(view, foresight)
+  Dilemma { ..expected, if_waiting: expected.if_waiting * patience(view.seat) }
+}
 
 // Returns the creature to name, or none to wait.
 pub fn guess(view: View) -> Creature? uses nothing {
@@ -31,7 +35,7 @@ pub fn guess(view: View) -> Creature? uses nothing {
   if view.suspects() is [only] { return only }
 
   dilemma = weigh(view)
-  if dilemma.if_buzzing <= dilemma.if_waiting * patience(view.seat) { return none }
+  if dilemma.if_buzzing <= dilemma.if_waiting { return none }
   dilemma.lead.creature
 }
 
