@@ -51,6 +51,17 @@ test "the recap counts a rival's patience in the worth of a wait" with scenarios
   expect output.ends_with("Scores: You 0, Juno 8, Otto 0.\n")
 }
 
+test "the recap says that you were already out, and that a rival was" with scenarios {
+  expect transcript(["", "gait", "", "4"], seed: 8)
+    .contains("You could have known at clue 4, but were already out.\n")
+  expect transcript(["voice", "pudlewort"], seed: 42)
+    .contains("You could have known once Pudlewort was ruled out, but were already out.\n")
+
+  output = transcript(["", "", "", "lair", "pudibou"], seed: 181)
+  expect output.contains("You could have known at clue 4, but were already out.\n")
+  expect output.contains("Juno could have known at clue 3, but was already out.\n")
+}
+
 test "a line that doesn't fit the question costs nothing" with scenarios {
   output = transcript(["7", "wings", "help", "pages", "notes", "voice", "lair", "16", "quit", "7"])
   expect output.contains("The buzzers are off") and output.contains("Type a trait, or help.")

@@ -29,7 +29,7 @@ test "the recap says so if someone knew too late, or let it pass" {
   _ = show.settle([10, none, none])
   _ = show.settle([none, none, 6])
   expect describe(show)
-    .contains("You could have known once Snoropod was ruled out, but was already out.")
+    .contains("You could have known once Snoropod was ruled out, but were already out.")
 
   show = after_clues(7, [:voice, :diet, :lair])
   _ = show.settle([none, 6, none])
