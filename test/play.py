@@ -13,6 +13,11 @@ TRAITS = ["Coat", "Diet", "Voice", "Tail", "Lair", "Gait"]
 SEATS = ["You", "Juno", "Otto"]
 ROW = re.compile(r"^  (?:Marsh|Woods|Peaks)? +\d+  (\w+) +(.*)$", re.M)
 
+# The verbs that a contestant may have: the form for you or for several, and the form for one rival.
+VERBS = {verb: verb + "s" for verb in "face leave lose pick say share win".split()}
+VERBS |= {verb: verb for verb in "can't could gambled missed needed won".split()}
+VERBS |= {"were": "was"}
+
 
 def play(seed):
     """Picks the first trait on offer, and buzzes at even odds or better."""
@@ -63,7 +68,20 @@ def check_round(text, guide):
         assert f" {answer} " in suspects, suspects
 
 
+def check_verbs(transcript):
+    """Every verb agrees with its contestant, in the later clauses of a sentence too."""
+    seat = "(?:You|Juno|Otto)"
+    sentence = rf"({seat}(?:(?:,| and) {seat})*) ([a-z][^.!:\n]*)"
+    for subject, rest in re.findall(sentence, transcript):
+        if rest.startswith(("at once", "and you at once")):  # "It's Juno and Otto at once"
+            continue
+        forms = VERBS.values() if subject in ("Juno", "Otto") else VERBS.keys()
+        for verb in re.findall(r"(?:^|, and |, but )([a-z']+)", rest):
+            assert verb in forms, f"{subject} {rest}"
+
+
 def check_show(transcript):
+    check_verbs(transcript)
     played, ending = transcript.split("The host opens the whole guide")
     guide = {name: tuple(cells.split()) for name, cells in ROW.findall(ending)}
     assert len(guide) == len(set(guide.values())) == 15
@@ -87,5 +105,7 @@ signal.alarm(120)  # A prompt that's never flushed would otherwise hang the test
 transcripts = [play(seed) for seed in [*range(40), -2**63, 2**63 - 1]]
 for transcript in transcripts:
     check_show(transcript)
+for seat in SEATS:  # These shows reach the recap's rarest sentence for everyone.
+    assert re.search(rf"^{seat} could have known .* already out", "".join(transcripts), re.M), seat
 assert play(3) == play(3)
 assert fingerprint(transcripts) == "fce002e741853f59", fingerprint(transcripts)
