@@ -57,7 +57,7 @@ fn when_known(show: Show, view: View) -> Text {
   outcome = if show.board.phase is :won(buzz) and buzz.seat == view.seat {
     "and won the round"
   } else if then.is_out(view.seat) {
-    "but was already out"
+    if view.seat is :you { "but were already out" } else { "but was already out" }
   } else {
     "but missed out"
   }
