@@ -1,13 +1,7 @@
 # Notes
 
 ## Open questions
-- **What is a page?** SPEC.md doesn't say. Here a page gives one trait for the creatures of one
-  chapter, so that a clue can be worth much to one contestant and little to another.
-- **May contestants know which pages the others hold?** Here they do, though not what's on them.
-  Without that, nobody could aim a clue at helping only themselves.
-- **What does "could have known" mean?** Here it's the first moment at which a contestant's pages,
-  the clues, the wrong answers and the earlier rounds' answers left just one creature. Hunches from
-  what the others picked, or from their silence, don't count.
+None.
 
 ## Rules that must always hold
 1. The host never lies: every clue is true of the mystery creature.
@@ -17,8 +11,16 @@
 5. When several of us buzz at once, the first in the announced order answers, and that order rotates.
 6. A right answer wins the prize, a wrong one costs the penalty, and nothing else moves a score.
 7. The recap names the first moment at which each of us could have known, no sooner and no later.
+8. The recap gives the very figures that a rival went by, so it never shows a gamble with the wait
+   rated above the buzz.
+9. The same seed and the same typing give the same clues, buzzes and scores as they did before.
 
 ## Other rules that a player would notice
+- A page gives one trait for the creatures of one chapter.
+- Everyone knows who holds which pages, though not what's on them.
+- A contestant "could have known" once only one creature was left that they hadn't crossed off, by
+  their pages, the clues, the wrong answers and the earlier rounds' answers. Hunches from what the
+  others picked, or from their silence, don't count.
 - Everyone has nine of the 18 pages: all three on two traits, two on a third and one on a fourth.
 - Half a guide isn't always enough, so a contestant may be left guessing even after all six clues.
 - The guide and the pages last the whole show. No creature is the answer twice, so earlier answers
@@ -29,6 +31,8 @@
   same clue, for the same prize, and everyone who is still in decides afresh.
 - A buzz on a creature that's already crossed off is judged like any other. A line that names no
   creature costs nothing, and the question is asked again.
+- The worth of a wait in the recap counts Juno's love of a gamble and Otto's caution. Both figures
+  have one decimal place, so a gamble's buzz and wait may look equal.
 - Nobody wins a round if everyone is out, or if nobody buzzes after the sixth clue.
 - Scores can go below zero, and contestants who tie for the best one share the trophy.
 - `quit`, or the end of the input, prints the scores so far and exits with 0. Nothing is saved.

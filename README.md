@@ -43,6 +43,8 @@ needed, and what a rival was thinking when they gambled. The best score after si
 - Nobody's pages ever cross off the mystery creature.
 - The view that a rival decides from is the same in any two shows that agree on the public events
   and on that rival's pages. The rivals' code can use no input, clock or randomness.
+- A rival who isn't sure waits exactly when they rate a buzz no higher than a wait. That the recap
+  prints those same two figures is only tested.
 - Of those who buzz and aren't out, the first in the order answers. The order has everyone in it,
   and rotates by one when the pick moves on by one.
 - Settling a buzz moves only the answerer's score, by exactly the prize or the penalty. Giving a
@@ -53,6 +55,7 @@ needed, and what a rival was thinking when they gambled. The best score after si
 ## What's only tested
 - All of the wording and tables, reading your commands, and the loop that hands each rival their own
   view. test/play.py plays whole shows and checks them against the guide.
+- That a seed keeps giving the same show. test/play.py pins the clues, buzzes and scores of 42.
 - Passing the pick around the table, and dealing everyone an equal share of the pages.
 - The odds, which are close estimates, and the clues that the recap says someone still needed.
 - The rivals' judgment: they buzz when sure, gamble more when others might get in first, and beat
