@@ -51,6 +51,12 @@ test "the recap counts a rival's patience in the worth of a wait" with scenarios
   expect output.ends_with("Scores: You 0, Juno 8, Otto 0.\n")
 }
 
+test "the recap shows no gamble if only you buzzed without being sure" with scenarios {
+  output = transcript(["voice", "kipkin"])
+  expect output.contains("You needed 2 more clues to be sure: Diet and Lair.\n")
+  expect not output.contains("gambled")
+}
+
 test "the recap says that you were already out, and that a rival was" with scenarios {
   expect transcript(["", "gait", "", "4"], seed: 8)
     .contains("You could have known at clue 4, but were already out.\n")
