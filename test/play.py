@@ -9,8 +9,8 @@ import re
 import signal
 import subprocess
 
-TRAITS = ["Coat", "Diet", "Voice", "Tail", "Lair", "Gait"]
-SEATS = ["You", "Juno", "Otto"]
+from recaps import SEATS, TRAITS, Round, check_recap, read_notes
+
 ROW = re.compile(r"^  (?:Marsh|Woods|Peaks)? +\d+  (\w+) +(.*)$", re.M)
 
 # The verbs that a contestant may have: the form for you or for several, and the form for one rival.
@@ -24,6 +24,7 @@ def play(seed):
     game = subprocess.Popen([os.environ["PROGRAM"], f"--seed={seed}"], text=True,
                             stdin=subprocess.PIPE, stdout=subprocess.PIPE)
     transcript, leads = "", []
+    print("pages", file=game.stdin, flush=True)  # The checks need to know who studied what.
     for line in game.stdout:
         transcript += line
         assert line.endswith("\n") and len(line) <= 81, line
@@ -31,7 +32,7 @@ def play(seed):
             leads = []
         elif line.endswith("%\n"):
             leads.append((int(line.split()[-1][:-1]), ROW.match(line)[1]))
-        elif line.startswith("Press Enter"):
+        elif line.startswith("Press Enter") and "Pages on" in transcript:
             print(file=game.stdin, flush=True)
         elif line.startswith("Your pick:"):
             print(line.split()[2].strip(","), file=game.stdin, flush=True)
@@ -90,8 +91,12 @@ def check_show(transcript):
 
     rounds = played.split("=== Round")[1:]
     assert len(rounds) == 6
+    notes, answers = read_notes(played, guide), []
     for text in rounds:
         check_round(text, guide)
+        round_ = Round(text, guide, notes, answers[:])
+        check_recap(round_)
+        answers.append(round_.answer)
 
 
 def fingerprint(transcripts):
@@ -107,5 +112,9 @@ for transcript in transcripts:
     check_show(transcript)
 for seat in SEATS:  # These shows reach the recap's rarest sentence for everyone.
     assert re.search(rf"^{seat} could have known .* already out", "".join(transcripts), re.M), seat
+later_rounds = "".join(transcript.split("=== Round 2")[1] for transcript in transcripts)
+for words in ["known at clue", "was ruled out", "and won the round", "but missed out",
+              "already out", "1 more clue", "3 more clues", "could never", "gambled"]:
+    assert words in later_rounds, words  # Each kind of sentence was checked after round 1 too.
 assert play(3) == play(3)
 assert fingerprint(transcripts) == "fce002e741853f59", fingerprint(transcripts)
