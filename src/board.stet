@@ -51,7 +51,11 @@ pub fn Board.is_out(self, seat: Seat) -> Bool {
 }
 
 // Returns those who may still buzz, in the order that settles simultaneous buzzes.
-pub fn Board.order(self) -> List<Seat> { buzz_order(@picker).filter(seat => not @is_out(seat)) }
+pub fn Board.order(self) -> List<Seat> {
+  claim every seat: Seat { result.has(seat) == not @is_out(seat) }
+
+  buzz_order(@picker).filter(seat => not @is_out(seat))
+}
 
 // The pick passes around the table, and skips those who are out. Returns none if everyone is.
 pub fn Board.next_picker(self) -> Seat? { @order().first() }

@@ -73,7 +73,12 @@ fn open_buzzers(edit show: Show, edit input: io.Reader) {
   before = show.board
   Console.print(narration.order(before))
   var guesses: Guesses = [none; 3]
-  for seat in before.order() {
+  order = before.order()
+  for at, seat in order {
+    invariant every asked in order[..at] {
+      asked is :you or guesses[Int(asked)] == rivals.guess(show.view(asked))
+    }
+
     guesses[Int(seat)] = match seat {
       :you => ask_guess(show, edit input)
       :juno | :otto => rivals.guess(show.view(seat))

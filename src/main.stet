@@ -1,6 +1,23 @@
 import cli
 import io
 import ./game
+import ./rivals
+import ./seats { Seat }
+import ./show { Show }
+
+// The rivals don't cheat. Wherever the host is given a rival's pick or buzz, it's the one that they
+// work out from their own view of the show, as it stands at that moment.
+claim before Show.reveal(show, trait) {
+  show.board.picker is :you or trait == rivals.pick(show.view(show.board.picker))
+}
+
+claim before Show.settle(show, guesses) {
+  every seat: Seat {
+    if seat is not :you and not show.board.is_out(seat) {
+      guesses[Int(seat)] == rivals.guess(show.view(seat))
+    }
+  }
+}
 
 // Fingers on the Buzzer: a quiz duel about invented creatures.
 data Options {
