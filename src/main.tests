@@ -1,6 +1,11 @@
 // These tests run the real main on a simulated machine. In show 7 you pick first, and the first
 // mystery creature is number 7, the Kipkin.
+import random
 import server/scenarios { becomes_true, run_command, start_command }
+import ./board { Guesses }
+import ./guide { creature_count }
+import ./narration
+import ./screens
 
 // Returns what a show prints when it's given these lines, after the Enter that starts it.
 fn transcript(lines: [Text], seed: Int = 7) -> Text {
@@ -109,4 +114,87 @@ test "whatever you play, the show ends with the scores that were announced" with
   expect output.contains("Final scores: {scores.join(", ")}.\n")
   expect output.count("It was the ") == 6 and output.count("Recap: ") == 6
   expect output.lines().all(line => line.size <= 80)
+}
+
+// What you type in a show, and the lines that it should print about everyone's moves.
+data Script { typed: List<Text> = [], printed: List<Text> = [] }
+
+fn Script.give_clue(edit self, edit show: Show, edit rng: random.Rng) {
+  picker = show.board.picker
+  hidden = show.board.hidden_traits()
+  trait = if picker is :you {
+    hidden[rng.below(hidden.size)]
+  } else {
+    rivals.pick(show.view(picker))
+  }
+
+  if picker is :you and hidden.size > 1 { @typed.push(trait.name) }
+  clue = show.reveal(trait)
+  @printed.push(narration.clue(clue, show.board))
+}
+
+// Returns what the recap should say, if a rival answers without being sure.
+fn Script.open_buzzers(edit self, edit show: Show, edit rng: random.Rng) -> Text? {
+  views = Seat.all.map(seat => show.view(seat))
+  before = show.board
+  var guesses: Guesses = [none; 3]
+  for seat in before.order() {
+    if seat is not :you {
+      guesses[Int(seat)] = rivals.guess(views[Int(seat)])
+    } else if rng.below(5) == 0 {
+      creature = rng.below(creature_count)
+      guesses[Int(seat)] = creature
+      @typed.push("{creature + 1}")
+    } else {
+      @typed.push("")
+    }
+  }
+
+  :right(buzz) | :wrong(buzz) = show.settle(guesses) else return none
+  @printed.extend(
+    narration.buzzes(before, guesses, buzz, show.guide.names).lines().map(line => copy line)
+  )
+
+  view = views[Int(buzz.seat)]
+  if buzz.seat is :you or view.suspects().size == 1 { return none }
+  dilemma = rivals.weigh(view)
+  "{buzz.seat.title} gambled at {screens.percent(dilemma.lead.chance)}, rating a buzz at "
+    + "{dilemma.if_buzzing.to_fixed(1)} points and a wait at {dilemma.if_waiting.to_fixed(1)}."
+}
+
+// Plays a whole show without game.stet or recap.stet. You move at random, and each rival is asked
+// with nothing but their own view.
+fn rehearse(seed: Int, your_seed: Int) -> Script {
+  var show = Show.new(seed), rng = random.new(your_seed), script = Script {}
+  loop {
+    var gambles = List<Text>()
+    while not show.board.is_over() {
+      if show.board.phase is :picking { script.give_clue(edit show, edit rng) }
+      if script.open_buzzers(edit show, edit rng) is some(gamble) { gambles.push(gamble) }
+    }
+
+    script.printed.append(gambles)
+    if not show.has_rounds_left() { return script }
+    script.typed.push("")
+    show.start_next_round()
+  }
+}
+
+// Unlike the fingerprint in test/play.py, this needs no change when the rivals are retuned.
+test "in every round, the rivals move on their own views and the recap gives their figures" (
+  seed: Int,
+  your_seed: Int,
+) with scenarios {
+  set_time_limit(120s)
+  script = rehearse(seed, your_seed)
+  output = transcript(script.typed, seed)
+  moves = output.lines().filter(line => {
+    line.words().list() is ["Clue", _, "for", ..]
+      | ["BZZT!", ..]
+      | [_, "say" | "says", _]
+      | [_, "gambled", ..]
+  })
+
+  expect moves.map(line => copy line) == script.printed
+  expect output.contains("Final scores: ")
 }
