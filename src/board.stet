@@ -77,6 +77,9 @@ pub fn Board.first_buzz(self, guesses: Guesses) -> Buzz? {
     not @is_out(buzz.seat) and guesses[Int(buzz.seat)] == buzz.guess
   }
 
+  // The order that decides is the one that's announced.
+  claim result?.seat == @order().first_where(seat => guesses[Int(seat)] is not none)
+
   // Nobody who buzzed is passed over for someone later in the order.
   claim if result is some(buzz) {
     every later in 0..3 {

@@ -19,6 +19,9 @@ pub type Show {
   claim every event in @board.events { is_true(event, @guide, @mystery) }
   claim if @board.phase is :won(buzz) { buzz.guess == @mystery }
   claim not @board.earlier_answers.has(@mystery)
+  // The guide and the pages last the whole show, and the mystery creature a whole round.
+  claim every method { @guide == old @guide and @board.deal == old @board.deal }
+  claim every method except [start_next_round] { @mystery == old @mystery }
 
 spec fn is_true(event: Event, guide: Guide, mystery: Creature) -> Bool {
   match event {
@@ -27,7 +30,20 @@ spec fn is_true(event: Event, guide: Guide, mystery: Creature) -> Bool {
   }
 }
 
+spec fn is_anyone_in(board: Board) -> Bool {
+  not (board.is_out(:you) and board.is_out(:juno) and board.is_out(:otto))
+}
+
+spec fn next_still_in(board: Board) -> Seat {
+  next = board.picker.next()
+  if not board.is_out(next) { return next }
+  if not board.is_out(next.next()) { next.next() } else { board.picker }
+}
+
 pub fn Show.new(seed: Int) -> Show {
+  claim result.board
+    == Board { deal: result.board.deal, opener: result.board.opener, picker: result.board.opener }
+
   var rng = random.new(seed)
   guide = Guide.generate(edit rng)
   deal = Deal.shuffle(edit rng)
@@ -55,9 +71,13 @@ pub fn Show.view(self, seat: Seat) -> View {
 }
 
 // Two shows look the same to a contestant if they agree on the public events and on that
-// contestant's pages, whatever their mystery creatures and their other pages are.
+// contestant's pages, whatever their mystery creatures and their other pages are. What's public is
+// spelled out, so that a secret can't be added to the board unnoticed.
 pub proof fn a_view_has_no_secrets(a: Show, b: Show, seat: Seat) {
-  require a.board == b.board
+  require a.board.deal == b.board.deal and a.board.scores == b.board.scores
+  require a.board.opener == b.board.opener and a.board.picker == b.board.picker
+  require a.board.phase == b.board.phase and a.board.events == b.board.events
+  require a.board.earlier_answers == b.board.earlier_answers
   require every creature: Creature, trait: Trait {
     if a.board.deal.has_studied(seat, creature, trait) {
       a.guide.value(creature, trait) == b.guide.value(creature, trait)
@@ -71,7 +91,9 @@ pub proof fn a_view_has_no_secrets(a: Show, b: Show, seat: Seat) {
 pub fn Show.reveal(edit self, trait: Trait) -> Clue {
   require @board.phase is :picking and @board.revealed(trait) is none
   claim result.trait == trait and result.value == @guide.value(@mystery, trait)
+  claim result.picker == old @board.picker
   claim @board.events == old @board.events + [:clue(result)]
+  claim @board == Board { ..old @board, phase: :buzzing, events: @board.events }
   claim @board.scores == old @board.scores
 
   clue = Clue { picker: @board.picker, trait, value: @guide.value(@mystery, trait) }
@@ -98,6 +120,22 @@ pub fn Show.settle(edit self, guesses: Guesses) -> Verdict {
       else => 0
     }
   }
+
+  // Only the answer that was heard goes on the board, so a buzz that loses to the order tells
+  // nobody anything.
+  claim @board.events
+    == if result is :wrong(buzz) { old @board.events + [:miss(buzz)] } else { old @board.events }
+  claim @board.opener == old @board.opener and @board.earlier_answers == old @board.earlier_answers
+  claim match result {
+    :right(buzz) => @board.phase == :won(buzz)
+    :wrong(_) => @board.phase == if is_anyone_in(@board) { :buzzing } else { :unclaimed }
+    :silence => @board.phase
+      == if is_anyone_in(@board) and @board.clue_count() < 6 { :picking } else { :unclaimed }
+  }
+
+  // The order rotates, since each new clue is picked by the next contestant who is still in.
+  claim @board.picker
+    == if @board.phase is :picking { next_still_in(old @board) } else { old @board.picker }
 
   buzz = @board.first_buzz(guesses) else {
     if @board.has_clues_left() and @board.next_picker() is some(picker) {
@@ -134,6 +172,9 @@ pub fn Show.has_rounds_left(self) -> Bool { @board.round_number() < round_count 
 pub fn Show.start_next_round(edit self) {
   require @board.is_over() and @has_rounds_left()
   claim @board.scores == old @board.scores
+  claim @board.earlier_answers == old @board.earlier_answers + [old @mystery]
+  claim @board.phase is :picking and @board.events.is_empty()
+  claim @board.opener == (old @board.opener).next() and @board.picker == @board.opener
 
   opener = @board.opener.next()
   earlier_answers = @board.earlier_answers + [@mystery]
