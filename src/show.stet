@@ -19,6 +19,11 @@ pub type Show {
   claim every event in @board.events { is_true(event, @guide, @mystery) }
   claim if @board.phase is :won(buzz) { buzz.guess == @mystery }
   claim not @board.earlier_answers.has(@mystery)
+  // Only a buzz can move a score.
+  claim every method except [settle] { @board.scores == old @board.scores }
+  // The buzzers only open on clues one to six, which keeps the prize between 5 and 10.
+  claim if @board.phase is :picking { @board.clue_count() < 6 }
+  claim if @board.phase is :buzzing { 1 <= @board.clue_count() <= 6 }
   // The guide and the pages last the whole show, and the mystery creature a whole round.
   claim every method { @guide == old @guide and @board.deal == old @board.deal }
   claim every method except [start_next_round] { @mystery == old @mystery }
@@ -119,6 +124,17 @@ pub fn Show.settle(edit self, guesses: Guesses) -> Verdict {
       :wrong(buzz) if buzz.seat == seat => -5
       else => 0
     }
+  }
+
+  // Nobody is robbed: it takes naming a wrong creature to lose points, and the right one pays.
+  claim every seat: Seat {
+    if @board.score(seat) < (old @board).score(seat) {
+      guesses[Int(seat)] is some(guess) and guess != @mystery
+    }
+  }
+
+  claim if result is :right(buzz) {
+    5 <= @board.score(buzz.seat) - (old @board).score(buzz.seat) <= 10
   }
 
   // Only the answer that was heard goes on the board, so a buzz that loses to the order tells
