@@ -1,10 +1,15 @@
 // Looks back on a round, to find when a contestant could have known the answer.
-import ./board { Clue }
+import ./board { Board, Clue }
 import ./guide { Creature, Guide, Trait, creature_count }
 import ./view { View }
 
 // A moment in a round is the number of events that had happened by then.
 pub fn rewind(take view: View, moment: Size) -> View {
+  claim result.board.events == (old view).board.events.first_items(moment)
+  claim result.seat == (old view).seat and result.notes == (old view).notes
+  claim result.board
+    == Board { ..(old view).board, events: result.board.events, picker: result.board.picker }
+
   view.board.events.truncate(moment)
   for event in copy view.board.events {
     if event is :clue(clue) { view.board.picker = clue.picker }
@@ -60,23 +65,70 @@ pub fn first_certain_moment(view: View) -> Size? {
   none
 }
 
+// The creature would still be a suspect after the host had given these clues as well.
+spec fn would_fit(
+  view: View,
+  guide: Guide,
+  answer: Creature,
+  traits: [Trait],
+  creature: Creature,
+) -> Bool {
+  was_possible(view, view.board.events.size, creature) and every trait in traits {
+    (view.notes.value(creature, trait) else guide.value(answer, trait))
+      == guide.value(answer, trait)
+  }
+}
+
+spec fn would_know(view: View, guide: Guide, answer: Creature, traits: [Trait]) -> Bool {
+  any creature: Creature {
+    would_fit(view, guide, answer, traits, creature) and every other: Creature {
+      other == creature or not would_fit(view, guide, answer, traits, other)
+    }
+  }
+}
+
+fn would_be_certain(view: View, guide: Guide, answer: Creature, traits: [Trait]) -> Bool {
+  claim result == would_know(view, guide, answer, traits)
+
+  var imagined = view
+  for at, trait in traits {
+    invariant imagined.notes == view.notes
+    invariant every creature: Creature {
+      imagined.is_suspect(creature) == would_fit(view, guide, answer, traits[..at], creature)
+    }
+
+    clue = Clue { picker: view.seat, trait, value: guide.value(answer, trait) }
+    imagined.board.events.push(:clue(clue))
+  }
+
+  suspects = imagined.suspects()
+  prove every creature: Creature {
+    suspects.has(creature) == would_fit(view, guide, answer, traits, creature)
+  }
+
+  prove if suspects.size > 0 { would_fit(view, guide, answer, traits, suspects[0]) }
+  prove if suspects.size > 1 { would_fit(view, guide, answer, traits, suspects[1]) }
+  suspects.size == 1
+}
+
 // Returns a smallest set of the unplayed clues that would have made this contestant sure, or none
 // if even all of them wouldn't have.
 pub fn missing_clues(view: View, guide: Guide, answer: Creature) -> List<Trait>? {
-  enough = subsets(view.board.hidden_traits()).filter(traits => {
-    var imagined = view
-    for trait in traits {
-      clue = Clue { picker: view.seat, trait, value: guide.value(answer, trait) }
-      imagined.board.events.push(:clue(clue))
-    }
+  claim if result is some(traits) { would_know(view, guide, answer, traits) }
+  claim if result is some(traits) {
+    every trait in traits { view.board.revealed(trait) is none }
+  }
 
-    imagined.suspects().size == 1
-  })
-
+  enough = subsets(view.board.hidden_traits())
+    .filter(traits => would_be_certain(view, guide, answer, traits))
   enough.min_by(traits => traits.size)
 }
 
 fn subsets(traits: [Trait]) -> List<List<Trait>> {
+  claim every subset in result {
+    every trait in subset { traits.has(trait) }
+  }
+
   var all: List<List<Trait>> = [[]]
   for trait in traits { all.append(all.map(subset => subset + [trait])) }
   all

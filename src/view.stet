@@ -38,6 +38,8 @@ pub data Lead { creature: Creature, chance: F64 }
 // has one chance in three of fitting a clue, so each clue that the notes confirm triples a
 // suspect's weight. This leaves out the slight effect of no two creatures being alike.
 pub fn View.leads(self) -> List<Lead> {
+  claim result.map(lead => lead.creature) == @suspects()
+
   weights = @suspects().map(creature => (creature, value_count.pow(@confirmed_clues(creature))))
   total = weights.sum(((_, weight)) => weight)
   weights.map(((creature, weight)) => Lead { creature, chance: F64(weight) / F64(total) })
