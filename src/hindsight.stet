@@ -1,6 +1,6 @@
 // Looks back on a round, to find when a contestant could have known the answer.
 import ./board { Board, Clue }
-import ./guide { Creature, Guide, Trait, creature_count }
+import ./guide { Creature, Guide, Trait, creature_count, trait_count }
 import ./view { View }
 
 // A moment in a round is the number of events that had happened by then.
@@ -111,12 +111,26 @@ fn would_be_certain(view: View, guide: Guide, answer: Creature, traits: [Trait])
   suspects.size == 1
 }
 
+// Any set of traits, as a yes or a no for each.
+type Choice = [Bool; trait_count]
+
+spec fn chosen(traits: [Trait], choice: Choice) -> [Trait] {
+  traits.filter(trait => choice[Int(trait)])
+}
+
 // Returns a smallest set of the unplayed clues that would have made this contestant sure, or none
 // if even all of them wouldn't have.
 pub fn missing_clues(view: View, guide: Guide, answer: Creature) -> List<Trait>? {
   claim if result is some(traits) { would_know(view, guide, answer, traits) }
   claim if result is some(traits) {
     every trait in traits { view.board.revealed(trait) is none }
+  }
+
+  claim every choice: Choice {
+    spec others = chosen(view.board.hidden_traits(), choice)
+    if would_know(view, guide, answer, others) {
+      result is some(traits) and traits.size <= others.size
+    }
   }
 
   enough = subsets(view.board.hidden_traits())
@@ -129,7 +143,18 @@ fn subsets(traits: [Trait]) -> List<List<Trait>> {
     every trait in subset { traits.has(trait) }
   }
 
+  claim every choice: Choice {
+    any subset in result { subset == chosen(traits, choice) }
+  }
+
   var all: List<List<Trait>> = [[]]
-  for trait in traits { all.append(all.map(subset => subset + [trait])) }
+  for at, trait in traits {
+    invariant every choice: Choice {
+      any subset in all { subset == chosen(traits[..at], choice) }
+    }
+
+    all.append(all.map(subset => subset + [trait]))
+  }
+
   all
 }
