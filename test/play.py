@@ -5,12 +5,14 @@ Each transcript is then checked against the whole guide, which is printed at the
 """
 import hashlib
 import os
+import random
 import re
 import signal
 import subprocess
 
-from recaps import SEATS, TRAITS, Round, check_recap, read_notes
+from recaps import SEATS, TRAITS, Miss, Round, check_recap, clue_count, does, percent, read_notes
 
+LOOKUPS = ["notes", "pages"]
 ROW = re.compile(r"^  (?:Marsh|Woods|Peaks)? +\d+  (\w+) +(.*)$", re.M)
 
 # The verbs that a contestant may have: the form for you or for several, and the form for one rival.
@@ -19,8 +21,29 @@ VERBS |= {verb: verb for verb in "can't could gambled missed needed won".split()
 VERBS |= {"were": "was"}
 
 
-def play(seed):
+def steady(traits=None, leads=None):
     """Picks the first trait on offer, and buzzes at even odds or better."""
+    if traits:
+        return traits[0]
+    odds, name = max(leads)
+    return name if odds >= 50 else ""
+
+
+def erratic(seed):
+    """Returns a player who looks things up, picks any trait, and mostly waits, even when sure."""
+    rng = random.Random(seed)
+
+    def player(traits=None, leads=None):
+        if rng.random() < 0.1:
+            return rng.choice(LOOKUPS)
+        if traits:
+            return rng.choice(traits)
+        return rng.choice(leads)[1] if rng.random() < 0.2 else ""
+    return player
+
+
+def play(seed, player=steady):
+    """Returns the transcript, with each of the player's moves after a ">" below its question."""
     game = subprocess.Popen([os.environ["PROGRAM"], f"--seed={seed}"], text=True,
                             stdin=subprocess.PIPE, stdout=subprocess.PIPE)
     transcript, leads = "", []
@@ -35,12 +58,16 @@ def play(seed):
         elif line.startswith("Press Enter") and "Pages on" in transcript:
             print(file=game.stdin, flush=True)
         elif line.startswith("Your pick:"):
-            print(line.split()[2].strip(","), file=game.stdin, flush=True)
+            transcript += answer(game, player(traits=re.findall("|".join(TRAITS), line)))
         elif line.startswith("Buzz?"):
-            odds, name = max(leads)
-            print(name if odds >= 50 else "", file=game.stdin, flush=True)
+            transcript += answer(game, player(leads=leads))
     assert game.wait() == 0
     return transcript
+
+
+def answer(game, move):
+    print(move, file=game.stdin, flush=True)
+    return "" if move in LOOKUPS else f">{move}\n"
 
 
 def check_round(text, guide):
@@ -69,6 +96,60 @@ def check_round(text, guide):
         assert f" {answer} " in suspects, suspects
 
 
+def check_your_screens(round_):
+    """Your suspects and odds follow from your pages, and the host reads out the true entry."""
+    for table in re.finditer(r"MYSTERY(.*)\n((?:.+\n)+)", round_.play):
+        events = round_.events_before(table.start())
+        said = {event.trait: event.word for event in events if not isinstance(event, Miss)}
+        assert table[1].split() == [said.get(trait, "?").upper() for trait in TRAITS], table[0]
+        shown = [(name, row.split()[-1]) for name, row in ROW.findall(table[2])]
+        odds = round_.odds("You", events)
+        assert shown == [(name, percent(odds[name])) for name in odds], table[0]
+
+    entry = re.search(r"It was the .*\n(.*\n.*)", round_.play)[1]
+    assert tuple(re.findall(r"(\w+)(?:,|\.| and)", entry)) == round_.guide[round_.answer], entry
+
+
+def check_moves(round_):
+    """What you typed is what's played. A rival buzzes when sure, and names their best suspect."""
+    for typed, picked in re.findall(r">(\w+)\n\nClue .* You pick (\w+):", round_.play):
+        assert typed == picked, (typed, picked)
+
+    for turn in re.finditer(r"Buzzer order: (.*?)\n(.*?)(Nobody buzzes|Right!|Wrong!)",
+                            round_.play, re.S):
+        events = round_.events_before(turn.start())
+        order = re.findall("You|Juno|Otto", turn[1].title())
+        typed = re.findall(r"^>(.*)", turn[2], re.M)
+        assert len(typed) == order.count("You"), turn[0]
+        buzzers = re.findall("You|Juno|Otto", turn[2].partition("BZZT!")[2].title())
+        assert ("You" in buzzers) == any(typed), turn[0]
+        for seat in set(order) - {"You"}:
+            assert seat in buzzers or not round_.is_sure(seat, events), turn[0]
+        if buzz := re.search(r'(\w+) says? "(\w+)!"', turn[2]):
+            odds = round_.odds(buzz[1], events)
+            best = [name for name in odds if odds[name] == max(odds.values())]
+            assert buzz[2] in (typed if buzz[1] == "You" else best), turn[0]
+
+
+def check_scores(round_, scores):
+    """Adds this round to the running scores, and compares what the host announced."""
+    prizes = re.findall(r"^Clue (\d), for (\d+) points", round_.play, re.M)
+    assert prizes == [(f"{at + 1}", f"{10 - at}") for at in range(clue_count(round_.events))]
+    misses = [event.seat for event in round_.events if isinstance(event, Miss)]
+    changes = [(seat, "lose", -5) for seat in misses]
+    if round_.winner:
+        changes.append((round_.winner, "win", 11 - len(prizes)))
+    else:
+        assert len(misses) == 3 or len(prizes) == 6, round_.play
+
+    announced = re.findall(r"^(?:Right|Wrong)! (.*) points", round_.play, re.M)
+    assert announced == [f"{does(seat, verb)} {abs(gain)}" for seat, verb, gain in changes]
+    for seat, _, gain in changes:
+        scores[seat] += gain
+    line = ", ".join(f"{seat} {scores[seat]}" for seat in SEATS)
+    assert re.findall(r"[Ss]cores: (.*)\.", round_.recap) == [line], (round_.recap, line)
+
+
 def check_verbs(transcript):
     """Every verb agrees with its contestant, in the later clauses of a sentence too."""
     seat = "(?:You|Juno|Otto)"
@@ -86,17 +167,25 @@ def check_show(transcript):
     played, ending = transcript.split("The host opens the whole guide")
     guide = {name: tuple(cells.split()) for name, cells in ROW.findall(ending)}
     assert len(guide) == len(set(guide.values())) == 15
-    for name, cells in ROW.findall(played):
-        assert all(cell in (".", truth) for cell, truth in zip(cells.split(), guide[name])), name
+    notes = read_notes(played, guide)
+    for name, cells in ROW.findall(played):  # You're shown all of your own pages, and no others.
+        assert cells.split()[:6] == [notes["You"][name].get(trait, ".") for trait in TRAITS], name
+    holdings = re.findall(rf"^  (?:{'|'.join(TRAITS)}) .*", played, re.M)
+    assert len({tuple(re.split("  +", row)) for row in holdings}) == 6, holdings
 
-    rounds = played.split("=== Round")[1:]
-    assert len(rounds) == 6
-    notes, answers = read_notes(played, guide), []
-    for text in rounds:
+    rounds, scores = [], dict.fromkeys(SEATS, 0)
+    for text in transcript.split("=== Round")[1:]:
         check_round(text, guide)
-        round_ = Round(text, guide, notes, answers[:])
+        round_ = Round(text, guide, notes, [earlier.answer for earlier in rounds])
+        check_your_screens(round_)
+        check_moves(round_)
+        check_scores(round_, scores)
         check_recap(round_)
-        answers.append(round_.answer)
+        rounds.append(round_)
+
+    assert len(rounds) == len({round_.answer for round_ in rounds}) == 6
+    openers = [round_.events[0].picker for round_ in rounds]
+    assert openers == (SEATS * 3)[SEATS.index(openers[0]):][:6], openers
 
 
 def fingerprint(transcripts):
@@ -108,7 +197,7 @@ def fingerprint(transcripts):
 
 signal.alarm(120)  # A prompt that's never flushed would otherwise hang the test.
 transcripts = [play(seed) for seed in [*range(40), -2**63, 2**63 - 1]]
-for transcript in transcripts:
+for transcript in transcripts + [play(seed, erratic(seed)) for seed in range(100, 160)]:
     check_show(transcript)
 for seat in SEATS:  # These shows reach the recap's rarest sentence for everyone.
     assert re.search(rf"^{seat} could have known .* already out", "".join(transcripts), re.M), seat

@@ -48,18 +48,19 @@ class Round:
         self.guide, self.notes, self.earlier_answers = guide, notes, earlier_answers
         self.play, self.recap = text.split("Recap:")
         self.answer = re.search(r"It was the (\w+)\.", self.play)[1]
-        self.events, self.winner = [], None
-        for line in self.play.splitlines():
-            self.read(line)
+        self.events = self.events_before(len(self.play))
+        winning = re.search(rf'(\w+) says? "{self.answer}!"', self.play)
+        self.winner = winning and winning[1]
 
-    def read(self, line):
-        if clue := re.match(r'Clue \d, .* (\w+) picks? (\w+): ".* (\w+)\."', line):
-            self.events.append(Clue(*clue.groups()))
-        elif buzz := re.search(r'(\w+) says? "(\w+)!"', line):
-            if buzz[2] == self.answer:
-                self.winner = buzz[1]
-            else:
-                self.events.append(Miss(*buzz.groups()))
+    def events_before(self, position):
+        """Returns the clues and wrong answers that were printed above this place in the round."""
+        events = []
+        for line in self.play[:position].splitlines():
+            if clue := re.match(r'Clue \d, .* (\w+) picks? (\w+): ".* (\w+)\."', line):
+                events.append(Clue(*clue.groups()))
+            elif (buzz := re.search(r'(\w+) says? "(\w+)!"', line)) and buzz[2] != self.answer:
+                events.append(Miss(*buzz.groups()))
+        return events
 
     def odds(self, seat, events):
         """Returns each suspect's chance. Every clue that a page confirms triples its weight."""
