@@ -42,6 +42,10 @@ pub fn Board.revealed(self, trait: Trait) -> Value? {
 }
 
 pub fn Board.hidden_traits(self) -> List<Trait> {
+  claim result == Trait.all.filter(trait => {
+    not @events.any(event => event is :clue(clue) and clue.trait == trait)
+  })
+
   Trait.all.filter(trait => @revealed(trait) is none)
 }
 
