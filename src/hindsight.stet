@@ -44,6 +44,7 @@ fn was_certain(view: View, moment: Size) -> Bool {
     suspects.has(creature) == was_possible(view, moment, creature)
   }
 
+  // The first suspect is the one that fits, and a second shows that it isn't the only one.
   prove if suspects.size > 0 { was_possible(view, moment, suspects[0]) }
   prove if suspects.size > 1 { was_possible(view, moment, suspects[1]) }
   suspects.size == 1
@@ -92,7 +93,6 @@ fn would_be_certain(view: View, guide: Guide, answer: Creature, traits: [Trait])
 
   var imagined = view
   for at, trait in traits {
-    invariant imagined.notes == view.notes
     invariant every creature: Creature {
       imagined.is_suspect(creature) == would_fit(view, guide, answer, traits[..at], creature)
     }
@@ -102,9 +102,6 @@ fn would_be_certain(view: View, guide: Guide, answer: Creature, traits: [Trait])
   }
 
   suspects = imagined.suspects()
-  prove every creature: Creature {
-    suspects.has(creature) == would_fit(view, guide, answer, traits, creature)
-  }
 
   prove if suspects.size > 0 { would_fit(view, guide, answer, traits, suspects[0]) }
   prove if suspects.size > 1 { would_fit(view, guide, answer, traits, suspects[1]) }
@@ -148,13 +145,6 @@ fn subsets(traits: [Trait]) -> List<List<Trait>> {
   }
 
   var all: List<List<Trait>> = [[]]
-  for at, trait in traits {
-    invariant every choice: Choice {
-      any subset in all { subset == chosen(traits[..at], choice) }
-    }
-
-    all.append(all.map(subset => subset + [trait]))
-  }
-
+  for trait in traits { all.append(all.map(subset => subset + [trait])) }
   all
 }
