@@ -38,28 +38,44 @@ After each round, a recap shows when each contestant could have known, or which 
 needed, and what a rival was thinking when they gambled. The best score after six rounds wins.
 
 ## What's proved
+The proofs are about the game's state and decisions, in every round of every show. They stop where
+those are turned into text, and say nothing of a call that panics or never returns.
+
 - Every clue is true of the mystery creature, and an answer is called right exactly when it is.
 - All six clues together fit just one creature in the guide.
-- Nobody's pages ever cross off the mystery creature.
-- The view that a rival decides from is the same in any two shows that agree on the public events
-  and on that rival's pages. The rivals' code can use no input, clock or randomness.
-- A rival who isn't sure waits exactly when they rate a buzz no higher than a wait. That the recap
-  prints those same two figures is only tested.
-- Of those who buzz and aren't out, the first in the order answers. The order has everyone in it,
-  and rotates by one when the pick moves on by one.
-- Settling a buzz moves only the answerer's score, by exactly the prize or the penalty. Giving a
-  clue or starting a round moves none.
+- Nobody's pages ever cross off the mystery creature, and the odds list exactly the suspects.
+- The rivals don't cheat:
+  - Every pick or buzz that the host takes from a rival is the one that the rival works out from
+    their own view at that moment. Their code can use no input, clock or randomness.
+  - That view is the same in any two shows that agree on the public events and on that rival's
+    pages.
+  - All that becomes public in a round is the clues, the answers that were heard, and the turns and
+    scores that follow from them.
+- A rival who isn't sure waits exactly when they rate a buzz no higher than a wait.
+- Of those who buzz and aren't out, the first in the order answers. The order has everyone who is
+  still in, and rotates with the pick. The pick passes to the next contestant who is still in, and
+  the opening pick moves on by one each round.
+- Scores start at zero, and only settling a buzz moves one: the answerer's, by exactly the prize or
+  the penalty. A right answer pays from 5 to 10, and only naming a wrong creature loses points.
 - The moment that the recap finds for "could have known" is the first at which just one creature
   fitted that contestant's pages and the public events. If it finds none, there was none.
+- The clues that it finds someone still needed are unplayed ones that would have made them sure, and
+  no fewer would. If it finds none, no set of them would have been enough.
 
 ## What's only tested
-- All of the wording and tables, reading your commands, and the loop that hands each rival their own
-  view. test/play.py plays whole shows and checks them against the guide.
-- That a seed keeps giving the same show. test/play.py pins the clues, buzzes and scores of 42.
-- Passing the pick around the table, and dealing everyone an equal share of the pages.
-- The odds, which are close estimates, and the clues that the recap says someone still needed.
-- The rivals' judgment: they buzz when sure, gamble more when others might get in first, and beat
-  careless play over many shows.
+- That what's printed is what was proved. test/play.py plays 102 whole shows, and works out every
+  round afresh from the guide and the table of pages: the clues, order, prizes and scores, your
+  notes and suspects, and each row and sentence of the recap.
+- That the recap prints the two figures that a gambling rival went by. src/main.tests compares whole
+  shows with a rehearsal that records each rival's thinking at the time.
+- Reading your commands, and playing the pick or the buzz that you typed.
+- Three short lookups that the claims share with the code: who is out, how many clues have been
+  given, and who holds the page on a creature's trait.
+- That a seed keeps giving the same show. test/play.py pins the clues, buzzes and scores of 42. No
+  other rule depends on that pin.
+- Dealing everyone an equal share of the pages, and the odds, which are close estimates.
+- The rivals' judgment: they buzz when sure, name their likeliest suspect, gamble more when others
+  might get in first, and beat careless play over many shows.
 
 It's checked at run time that no trait is revealed twice, that buzzes only follow a clue, and that
 the answer isn't read out before its round is over.
