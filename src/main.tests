@@ -81,6 +81,12 @@ test "a line that doesn't fit the question costs nothing" with scenarios {
   expect output.ends_with("You leave the studio. Scores: You 0, Juno 0, Otto 0.\n")
 }
 
+test "the first letter of the Quagster's name doesn't end the show" with scenarios {
+  output = transcript(["voice", "q", "kipkin"])
+  expect output.contains("10  Quagster") and output.contains("That isn't a creature")
+  expect output.ends_with("You leave the studio. Scores: You 10, Juno 0, Otto 0.\n")
+}
+
 test "each question is printed before its answer is read" with scenarios {
   scenarios.run(main, autostart: false, () => {
     process = start_command("--seed 7")
