@@ -24,4 +24,19 @@ test "every creature can be named by its number, its name or three letters" (
   expect parse(name.first_bytes(3), show.guide.names) == :buzz(creature)
 }
 
+// A trait's first letters are read as a pick, which the buzzer turns away too.
+test "the start of a name either buzzes on that creature or costs nothing" (seed: Int) {
+  show = Show.new(seed)
+  for creature, name in show.guide.names {
+    for size in 1..=name.size {
+      command = parse(name.first_bytes(size), show.guide.names)
+      if size < 3 {
+        expect command is :unknown | :pick(_)
+      } else {
+        expect command == :buzz(creature)
+      }
+    }
+  }
+}
+
 test "any line at all can be read" (line: Text) { expect parse(line, names) succeeds }
