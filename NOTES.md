@@ -35,4 +35,5 @@ None.
   have one decimal place, so a gamble's buzz and wait may look equal.
 - Nobody wins a round if everyone is out, or if nobody buzzes after the sixth clue.
 - Scores can go below zero, and contestants who tie for the best one share the trophy.
-- `quit`, or the end of the input, prints the scores so far and exits with 0. Nothing is saved.
+- `quit`, or the end of the input, prints the scores so far and exits with 0. Nothing is saved, so
+  `quit` has to be typed in full.

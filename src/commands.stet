@@ -13,7 +13,7 @@ pub fn parse(line: Str, names: [Text]) -> Command {
     ["notes"] => :notes
     ["pages"] => :pages
     ["help"] | ["?"] => :help
-    ["quit"] | ["q"] => :quit
+    ["quit"] => :quit
     ["pick", word] => parse_pick(word) else :unknown
     ["buzz", word] => parse_buzz(word, names) else :unknown
     [word] => parse_pick(word) else parse_buzz(word, names) else :unknown
