@@ -1,5 +1,6 @@
 import ./helpers { after_clues, mystery_of }
 import ./seats { Seat }
+import ./show { Show }
 
 test "the first certain moment is the one at which the live view first had one suspect" (
   seed: Int,
@@ -22,6 +23,14 @@ test "a wrong answer can be what settles it" {
 test "rewinding gives the position as it was" (seed: Int, seat: Seat) {
   then = after_clues(seed, [:tail, :coat]).view(seat)
   expect rewind(after_clues(seed, [:tail, :coat, :gait]).view(seat), 2) == then
+}
+
+test "rewinding takes back the win, the penalty and the pick" {
+  var show = after_clues(7, [:voice, :diet])
+  _ = show.settle([none, 10, none])
+  _ = show.settle([6, none, none])
+  expect rewind(show.view(:juno), 2).board == after_clues(7, [:voice, :diet]).board
+  expect rewind(show.view(:juno), 0).board == Show.new(7).board
 }
 
 test "the missing clues would have been enough, and no fewer would" (
