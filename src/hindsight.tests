@@ -1,3 +1,4 @@
+import ./board { Guesses }
 import ./helpers { after_clues, mystery_of }
 import ./seats { Seat }
 import ./show { Show }
@@ -31,6 +32,36 @@ test "rewinding takes back the win, the penalty and the pick" {
   _ = show.settle([6, none, none])
   expect rewind(show.view(:juno), 2).board == after_clues(7, [:voice, :diet]).board
   expect rewind(show.view(:juno), 0).board == Show.new(7).board
+}
+
+// Plays out a round with these buzzes and then none. Returns the view at each of its moments.
+fn watch_round(edit show: Show, seat: Seat, take buzzes: List<Guesses>) -> List<View> {
+  var seen: List<View> = [show.view(seat)]
+  while not show.board.is_over() {
+    if show.board.phase is :picking {
+      _ = show.reveal(show.board.hidden_traits()[0])
+      seen.push(show.view(seat))
+    }
+
+    if show.settle(buzzes.pop() else [none; 3]) is :wrong(_) { seen.push(show.view(seat)) }
+  }
+
+  seen
+}
+
+test "a finished round rewinds to just what was seen at each moment" (
+  seed: Int,
+  seat: Seat,
+  rounds: [List<Guesses>; 3],
+) {
+  var show = Show.new(seed)
+  for buzzes in rounds {
+    for moment, seen in watch_round(edit show, seat, buzzes) {
+      expect rewind(show.view(seat), moment) == seen
+    }
+
+    show.start_next_round()
+  }
 }
 
 test "the missing clues would have been enough, and no fewer would" (
