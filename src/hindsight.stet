@@ -1,21 +1,37 @@
 // Looks back on a round, to find when a contestant could have known the answer.
-import ./board { Board, Clue }
+import ./board { Board, Clue, penalty }
 import ./guide { Creature, Guide, Trait, creature_count, trait_count }
 import ./view { View }
 
-// A moment in a round is the number of events that had happened by then.
-pub fn rewind(take view: View, moment: Size) -> View {
-  claim result.board.events == (old view).board.events.first_items(moment)
-  claim result.seat == (old view).seat and result.notes == (old view).notes
-  claim result.board
-    == Board { ..(old view).board, events: result.board.events, picker: result.board.picker }
+// Returns the view as it was at a moment in this round. Moment 0 is the round's start, and moment n
+// is just after its nth event.
+pub fn rewind(view: View, moment: Size) -> View {
+  require moment <= view.board.events.size
+  claim result.board.events == view.board.events[..moment]
+  claim result.seat == view.seat and result.notes == view.notes
+  claim result.board.deal == view.board.deal and result.board.opener == view.board.opener
+  claim result.board.earlier_answers == view.board.earlier_answers
 
-  view.board.events.truncate(moment)
-  for event in copy view.board.events {
-    if event is :clue(clue) { view.board.picker = clue.picker }
+  // Hindsight never gives the winning answer away.
+  claim result.board.phase is not :won(_)
+
+  now = view.board
+  var then = Board { ..now, picker: now.opener, phase: :picking, events: now.events[..moment] }
+  for event in now.events[..moment] {
+    if event is :clue(clue) { then.picker = clue.picker }
   }
 
-  view
+  if moment > 0 {
+    then.phase = if then.order().is_empty() { :unclaimed } else { :buzzing }
+  }
+
+  // Take back what has been won and lost since.
+  if now.phase is :won(buzz) { then.scores[Int(buzz.seat)] -= now.prize() }
+  for event in now.events[moment..] {
+    if event is :miss(buzz) { then.scores[Int(buzz.seat)] += penalty }
+  }
+
+  View { ..view, board: then }
 }
 
 spec fn was_possible(view: View, moment: Int, creature: Creature) -> Bool {
