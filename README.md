@@ -41,7 +41,8 @@ needed, and what a rival was thinking when they gambled. The best score after si
 The proofs are about the game's state and decisions, in every round of every show. They stop where
 those are turned into text, and say nothing of a call that panics or never returns.
 
-- Every clue is true of the mystery creature, and an answer is called right exactly when it is.
+- Every clue is true of the mystery creature, and an answer is called right exactly when it is. It's
+  the same creature that the host gives as the answer afterward.
 - All six clues together fit just one creature in the guide.
 - Nobody's pages ever cross off the mystery creature, and the odds list exactly the suspects.
 - The rivals don't cheat:

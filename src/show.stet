@@ -179,6 +179,7 @@ pub fn Show.settle(edit self, guesses: Guesses) -> Verdict {
 // The mystery creature can't be read until the round is over.
 pub fn Show.answer(self) -> Creature {
   require @board.is_over()
+  claim result == @mystery
 
   @mystery
 }
