@@ -39,7 +39,8 @@ needed, and what a rival was thinking when they gambled. The best score after si
 
 ## What's proved
 The proofs are about the game's state and decisions, in every round of every show. They stop where
-those are turned into text, and say nothing of a call that panics or never returns.
+those are turned into text, and say nothing of a call that panics or never returns. They also take
+it that one show is carried from the first clue to the last, and never restarted or put back.
 
 - Every clue is true of the mystery creature, and an answer is called right exactly when it is. It's
   the same creature that the host gives as the answer afterward.
@@ -50,7 +51,7 @@ those are turned into text, and say nothing of a call that panics or never retur
     their own view at that moment. Their code can use no input, clock or randomness.
   - That view is the same in any two shows that agree on the public events and on that rival's
     pages.
-  - All that becomes public in a round is the clues, the answers that were heard, and the turns and
+  - All that a round adds to that view is the clues, the answers that were heard, and the turns and
     scores that follow from them.
 - A rival who isn't sure waits exactly when they rate a buzz no higher than a wait.
 - Of those who buzz and aren't out, the first in the order answers. The order has everyone who is
@@ -69,12 +70,15 @@ those are turned into text, and say nothing of a call that panics or never retur
   notes and suspects, and each row and sentence of the recap.
 - That the recap prints the two figures that a gambling rival went by. src/main.tests compares whole
   shows with a rehearsal that records each rival's thinking at the time.
-- Reading your commands, and playing the pick or the buzz that you typed.
+- Reading your commands, playing the pick or the buzz that you typed, and carrying one show through
+  its six rounds.
 - Three short lookups that the claims share with the code: who is out, how many clues have been
   given, and who holds the page on a creature's trait.
 - That a seed keeps giving the same show. test/play.py pins the clues, buzzes and scores of 42. No
   other rule depends on that pin.
-- Dealing everyone an equal share of the pages, and the odds, which are close estimates.
+- Dealing everyone an equal share of the pages.
+- The odds. They're estimates that are right on average, but they overlook that no two creatures are
+  alike, so once in a while they give a chance to a suspect that you could have reasoned away.
 - The rivals' judgment: they buzz when sure, name their likeliest suspect, gamble more when others
   might get in first, and beat careless play over many shows.
 

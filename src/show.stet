@@ -137,8 +137,8 @@ pub fn Show.settle(edit self, guesses: Guesses) -> Verdict {
     5 <= @board.score(buzz.seat) - (old @board).score(buzz.seat) <= 10
   }
 
-  // Only the answer that was heard goes on the board, so a buzz that loses to the order tells
-  // nobody anything.
+  // Only the answer that was heard goes on the board, so a buzz that loses to the order tells the
+  // rivals nothing.
   claim @board.events
     == if result is :wrong(buzz) { old @board.events + [:miss(buzz)] } else { old @board.events }
   claim @board.opener == old @board.opener and @board.earlier_answers == old @board.earlier_answers

@@ -36,7 +36,8 @@ pub data Lead { creature: Creature, chance: F64 }
 
 // Returns each suspect with its chance of being the mystery creature, in the guide's order. A blank
 // has one chance in three of fitting a clue, so each clue that the notes confirm triples a
-// suspect's weight. This leaves out the slight effect of no two creatures being alike.
+// suspect's weight. This leaves out that no two creatures are alike, which now and then would rule
+// a suspect out altogether, as the double of an earlier answer.
 pub fn View.leads(self) -> List<Lead> {
   claim result.map(lead => lead.creature) == @suspects()
 
