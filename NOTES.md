@@ -1,7 +1,24 @@
 # Notes
 
 ## Open questions
-None.
+To see the first two, always pick the first trait on offer, and never buzz.
+
+- **Should a suspect be crossed off if it would be the double of an earlier answer?** No two
+  creatures are alike, and the host reads out each answer's whole entry. In show 480, round 3, clue
+  5, you're given 50% each on Nibsnout and Skitopod, and the recap says that you needed another
+  clue. But Nibsnout would match the Blunox in all six traits, so it had to be Skitopod. Here it
+  stays a suspect. That leaves you a needless doubt between two in about one show in 400. Crossing
+  it off could change a few of the rivals' buzzes, against rule 9.
+- **Should the rivals play for the trophy?** Here they play for points, and ignore the scores. In
+  show 155 Juno starts the last round 12 ahead and need only keep quiet, but gambles and loses the
+  show. That happens in about one show in 250. Having them guard a lead would go against rule 9.
+- **May the recap give away something of the rivals' pages?** Here it does, by their numbers of
+  suspects. In show 7, pick Voice and wait. Otto's suspects fall from 8 to 3 on "scales", which
+  tells you for the rest of the show that nothing in the Peaks has scales. The rivals don't use
+  this, and "could have known" doesn't count it. The alternative is to keep those numbers until the
+  show ends.
+- **Should a wrong answer in the last round be worded differently?** Here the host says "can't play
+  again until the next round" even then. It could say "in this show".
 
 ## Rules that must always hold
 1. The host never lies: every clue is true of the mystery creature.
@@ -29,6 +46,8 @@ None.
 - The pick skips anyone who is out. If it's yours and only one trait is left, it's made for you.
 - A buzz that loses to the order costs nothing. After a wrong answer the buzzers open again on the
   same clue, for the same prize, and everyone who is still in decides afresh.
+- The host says who else buzzed, but not what they would have named. The rivals ignore that.
+- `wait` or `pass` does what Enter does, `?` is `help`, and `pick` or `buzz` may come before a move.
 - A buzz on a creature that's already crossed off is judged like any other. A line that names no
   creature costs nothing, and the question is asked again.
 - The worth of a wait in the recap counts Juno's love of a gamble and Otto's caution. Both figures
