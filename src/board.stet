@@ -1,4 +1,5 @@
 // Everything that has happened in front of all three contestants. Nothing here is secret.
+import ./breaks { StudyBreak }
 import ./guide { Creature, Trait, Value, trait_count }
 import ./pages { Deal }
 import ./seats { Seat, buzz_order }
@@ -12,7 +13,8 @@ pub data Buzz { seat: Seat, guess: Creature }
 // The two things that tell everyone more about the mystery creature.
 pub type Event = clue(Clue) | miss(Buzz)
 
-pub type Phase = picking | buzzing | won(Buzz) | unclaimed
+// A study break counts as the start of the round that follows it.
+pub type Phase = studying(StudyBreak) | picking | buzzing | won(Buzz) | unclaimed
 
 pub data Board {
   deal: Deal,

@@ -1,7 +1,40 @@
 // The study break between two rounds: who gets a turn, and which pages they may take. All of it is
 // public.
 import ./board { Board }
+import ./pages { Deal, Page, all_pages }
 import ./seats { Seat }
+
+pub data TakenPage { seat: Seat, page: Page }
+
+// A break that's under way.
+pub data StudyBreak {
+  turns: List<Seat>,  // those still to be taken, starting with the present one
+  taken: List<TakenPage> = [],
+} where not turns.is_empty()
+
+// Returns the contestant whose turn it is.
+pub fn StudyBreak.student(self) -> Seat { @turns[0] }
+
+pub type Refusal = held_already | taken_by(Seat)
+
+// Returns why this page can't be taken in the present turn, or none if it can.
+pub fn StudyBreak.refusal(self, deal: Deal, page: Page) -> Refusal? {
+  if deal.holds(@student(), page.chapter, page.trait) { return :held_already }
+  earlier = try @taken.first_where(taken => taken.page == page)
+  :taken_by(earlier.seat)
+}
+
+// The student doesn't hold the page, and nobody has taken it in this break.
+pub spec fn is_open(study_break: StudyBreak, deal: Deal, page: Page) -> Bool {
+  not deal.holds(study_break.turns[0], page.chapter, page.trait)
+    and every taken in study_break.taken { taken.page != page }
+}
+
+pub fn StudyBreak.open_pages(self, deal: Deal) -> List<Page> {
+  claim every page: Page { result.has(page) == is_open(self, deal, page) }
+
+  all_pages().filter(page => @refusal(deal, page) is none)
+}
 
 spec fn turns_due(board: Board, seat: Seat) -> Int {
   if board.phase is :won(buzz) and buzz.seat == seat { return 0 }

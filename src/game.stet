@@ -48,6 +48,7 @@ fn play_round(edit show: Show, edit input: io.Reader) {
 
   loop {
     match show.board.phase {
+      :studying(_) => panic("the break is over before its round is played")
       :picking => give_clue(edit show, edit input)
       :buzzing => open_buzzers(edit show, edit input)
       :won(_) | :unclaimed => break

@@ -4,6 +4,14 @@ import random
 import ./guide { Chapter, Creature, Guide, Trait, Value, chapter_of, creature_count, trait_count }
 import ./seats { Seat }
 
+pub data Page { trait: Trait, chapter: Chapter }
+
+pub fn all_pages() -> List<Page> {
+  claim every page: Page { result.has(page) }
+
+  Trait.all.flat_map(trait => Chapter.all.map(chapter => Page { trait, chapter }))
+}
+
 // Which pages each contestant holds. This is public, and says nothing of what's on them.
 pub type Deal {
   held: [[[Bool; 3]; trait_count]; 3],  // by seat, trait and chapter
@@ -35,6 +43,16 @@ pub fn Deal.shuffle(edit rng: random.Rng) -> Deal {
 
 pub fn Deal.holds(self, seat: Seat, chapter: Chapter, trait: Trait) -> Bool {
   @held[Int(seat)][Int(trait)][Int(chapter)]
+}
+
+pub fn Deal.add(edit self, seat: Seat, page: Page) {
+  claim every holder: Seat, chapter: Chapter, trait: Trait {
+    @holds(holder, chapter, trait)
+      == ((old self).holds(holder, chapter, trait)
+        or (holder == seat and chapter == page.chapter and trait == page.trait))
+  }
+
+  @held[Int(seat)][Int(page.trait)][Int(page.chapter)] = true
 }
 
 pub fn Deal.has_studied(self, seat: Seat, creature: Creature, trait: Trait) -> Bool {

@@ -73,6 +73,7 @@ fn play(seed: Int, style: Style) -> Show {
   var show = Show.new(seed)
   loop {
     match show.board.phase {
+      :studying(_) => panic("this show has no breaks")
       :picking => _ = show.reveal(pick_in(style, show.view(show.board.picker)))
       :buzzing => {
         var guesses: Guesses = [none; 3]

@@ -1,8 +1,9 @@
 // The host: the only code that knows the mystery creature, and the only code that moves play on.
 import random
-import ./board { Board, Buzz, Clue, Event, Guesses, penalty }
-import ./guide { Creature, Guide, Trait, creature_count }
-import ./pages { Deal, Notes }
+import ./board { Board, Buzz, Clue, Event, Guesses, Phase, penalty }
+import ./breaks { StudyBreak, TakenPage }
+import ./guide { Chapter, Creature, Guide, Trait, creature_count }
+import ./pages { Deal, Notes, Page }
 import ./seats { Seat }
 import ./view { View }
 
@@ -12,6 +13,7 @@ pub const round_count = 6
 pub type Show {
   pub readonly guide: Guide,
   pub readonly board: Board,
+  pub readonly has_breaks: Bool,
   mystery: Creature,
   rng: random.Rng,
 }
@@ -24,9 +26,15 @@ pub type Show {
   // The buzzers only open on clues one to six, which keeps the prize between 5 and 10.
   claim if @board.phase is :picking { @board.clue_count() < 6 }
   claim if @board.phase is :buzzing { 1 <= @board.clue_count() <= 6 }
-  // The guide and the pages last the whole show, and the mystery creature a whole round.
-  claim every method { @guide == old @guide and @board.deal == old @board.deal }
-  claim every method except [start_next_round] { @mystery == old @mystery }
+  // The guide lasts the whole show, and the mystery creature a whole round, with its break.
+  claim every method { @guide == old @guide and @has_breaks == old @has_breaks }
+  claim every method except [start_next_round] { @mystery == old @mystery and @rng == old @rng }
+  // Pages change only by a turn in a break, which only comes before a round's first clue.
+  claim every method except [study] { @board.deal == old @board.deal }
+  claim if @board.phase is :studying(_) { @has_breaks and @board.events.is_empty() }
+  claim every method except [start_next_round, study] {
+    if @board.phase is :studying(_) { @board.phase == old @board.phase }
+  }
 
 spec fn is_true(event: Event, guide: Guide, mystery: Creature) -> Bool {
   match event {
@@ -45,7 +53,8 @@ spec fn next_still_in(board: Board) -> Seat {
   if not board.is_out(next.next()) { next.next() } else { board.picker }
 }
 
-pub fn Show.new(seed: Int) -> Show {
+pub fn Show.new(seed: Int, has_breaks: Bool = false) -> Show {
+  claim result.has_breaks == has_breaks
   claim result.board
     == Board { deal: result.board.deal, opener: result.board.opener, picker: result.board.opener }
 
@@ -54,7 +63,7 @@ pub fn Show.new(seed: Int) -> Show {
   deal = Deal.shuffle(edit rng)
   opener = Seat.all[rng.below(Seat.all.size)]
   mystery = choose_mystery([], edit rng)
-  Show { guide, board: Board { deal, opener, picker: opener }, mystery, rng }
+  Show { guide, board: Board { deal, opener, picker: opener }, has_breaks, mystery, rng }
 }
 
 fn choose_mystery(earlier_answers: [Creature], edit rng: random.Rng) -> Creature {
@@ -190,11 +199,79 @@ pub fn Show.start_next_round(edit self) {
   require @board.is_over() and @has_rounds_left()
   claim @board.scores == old @board.scores
   claim @board.earlier_answers == old @board.earlier_answers + [old @mystery]
-  claim @board.phase is :picking and @board.events.is_empty()
+  claim @board.events.is_empty()
+  claim if @has_breaks {
+    @board.phase is :studying(study_break)
+      and study_break.turns == breaks.turns_after(old @board)
+      and study_break.taken.is_empty()
+  } else {
+    @board.phase is :picking
+  }
+
   claim @board.opener == (old @board.opener).next() and @board.picker == @board.opener
+
+  phase: Phase = if @has_breaks {
+    :studying(StudyBreak { turns: breaks.turns_after(@board) })
+  } else {
+    :picking
+  }
 
   opener = @board.opener.next()
   earlier_answers = @board.earlier_answers + [@mystery]
   @mystery = choose_mystery(earlier_answers, edit @rng)
-  @board = Board { ..@board, opener, picker: opener, phase: :picking, events: [], earlier_answers }
+  @board = Board { ..@board, opener, picker: opener, phase, events: [], earlier_answers }
+}
+
+// Returns the break that's under way.
+pub fn Show.study_break(self) -> StudyBreak {
+  require @board.phase is :studying(_)
+
+  :studying(study_break) = @board.phase else panic("there's no break")
+  study_break
+}
+
+// Takes the present turn of a break. The page is none just when there's none left to take.
+pub fn Show.study(edit self, page: Page?) {
+  require @board.phase is :studying(_)
+  require match page {
+    some(chosen) => @study_break().open_pages(@board.deal).has(chosen)
+    none => @study_break().open_pages(@board.deal).is_empty()
+  }
+
+  spec before = (old self).study_break()
+
+  // The student gains that page, and nobody gains or loses any other.
+  claim every seat: Seat, chapter: Chapter, trait: Trait {
+    @board.deal.holds(seat, chapter, trait)
+      == ((old @board.deal).holds(seat, chapter, trait)
+        or (seat == before.turns[0] and page == Page { trait, chapter }))
+  }
+
+  claim if page is some(chosen) { breaks.is_open(before, old @board.deal, chosen) }
+
+  // The turn is used up, and its page is remembered until the break is over.
+  claim match @board.phase {
+    :studying(after) => after.turns == before.turns[1..]
+      and after.taken == match page {
+        some(chosen) => before.taken + [TakenPage { seat: before.turns[0], page: chosen }]
+        none => before.taken
+      }
+    :picking => before.turns.size == 1
+    :buzzing | :won(_) | :unclaimed => false
+  }
+
+  claim @board == Board { ..old @board, deal: @board.deal, phase: @board.phase }
+
+  StudyBreak { turns, taken } = @study_break()
+  var all_taken = taken
+  if page is some(chosen) {
+    @board.deal.add(turns[0], chosen)
+    all_taken.push(TakenPage { seat: turns[0], page: chosen })
+  }
+
+  @board.phase = if turns.size == 1 {
+    :picking
+  } else {
+    :studying(StudyBreak { turns: turns[1..], taken: all_taken })
+  }
 }

@@ -74,3 +74,108 @@ test "rounds with no buzz use every clue, and pass on the opening pick" (seed: I
   expect answers.size == 6 and show.board.scores == [0, 0, 0]
   expect Seat.all.all(seat => openers.count(opener => opener == seat) == 2)
 }
+
+// Plays out the round with these buzzes, and then none.
+fn Show.finish_round(edit self, take buzzes: List<Guesses>) {
+  while not @board.is_over() {
+    if @board.phase is :picking { _ = @reveal(@board.hidden_traits()[0]) }
+    _ = @settle(buzzes.pop() else silence)
+  }
+}
+
+fn pages_of(deal: Deal, seat: Seat) -> List<Page> {
+  pages.all_pages().filter(page => deal.holds(seat, page.chapter, page.trait))
+}
+
+// What everyone does in a round, and which of the open pages they take in the break after it.
+data RoundPlan { buzzes: List<Guesses>, winner: Seat?, choices: [u8; 4] }
+
+fn Show.play_until_break(edit self, plan: RoundPlan) {
+  var winning: Guesses = silence
+  if plan.winner is some(seat) { winning[Int(seat)] = @mystery }
+  @finish_round([winning] + plan.buzzes)
+}
+
+fn Show.finish_break(edit self, plan: RoundPlan) {
+  var turn = 0
+  while @board.phase is :studying(study_break) {
+    open = study_break.open_pages(@board.deal)
+    @study(if open.is_empty() { none } else { open[plan.choices[turn] % open.size] })
+    turn += 1
+  }
+}
+
+test "a break only adds pages, to those who are due them, and never one page twice" (
+  seed: Int,
+  plans: [RoundPlan; 5],
+) {
+  var show = Show.new(seed, has_breaks: true)
+  for plan in plans {
+    deal = show.board.deal
+    show.play_until_break(plan)
+    ended = show.board
+    show.start_next_round()
+    expect show.board.deal == deal
+    show.finish_break(plan)
+
+    var gained = List<Page>()
+    for seat in Seat.all {
+      before = pages_of(deal, seat)
+      after = pages_of(show.board.deal, seat)
+      expect before.all(page => after.has(page))
+      gained.append(after.filter(page => not before.has(page)))
+
+      has_won = ended.phase is :won(buzz) and buzz.seat == seat
+      is_last = ended.scores.count(score => score <= ended.score(seat)) == 1
+      due = if has_won { 0 } else if is_last { 2 } else { 1 }
+      expect after.size - before.size <= due
+
+      // With four or more pages to go, there's always one open.
+      if before.size <= 14 { expect after.size - before.size == due }
+    }
+
+    expect Set.of(gained).size == gained.size
+  }
+}
+
+test "studying changes neither the guide, the openers nor the mystery creatures" (
+  seed: Int,
+  plans: [RoundPlan; 5],
+) {
+  var plain = Show.new(seed), studied = Show.new(seed, has_breaks: true)
+  expect studied.guide == plain.guide and studied.board == plain.board
+  for plan in plans {
+    plain.finish_round([])
+    plain.start_next_round()
+    studied.play_until_break(plan)
+    studied.start_next_round()
+    studied.finish_break(plan)
+    expect studied.mystery == plain.mystery and studied.board.picker == plain.board.picker
+  }
+
+  studied.finish_round([])
+  expect Seat.all.all(seat => studied.view(seat).is_suspect(plain.mystery))
+}
+
+test "a turn is lost if the only page that someone lacks has been taken in this break" {
+  var show = Show.new(7, has_breaks: true)
+  show.finish_round([])
+  show.start_next_round()
+  expect show.study_break().turns == [:juno, :otto, :you]
+
+  // Juno and Otto both lack this page, and Otto is given all the others.
+  last = Page { trait: :voice, chapter: :peaks }
+  for page in pages.all_pages() {
+    if page != last { show.board.deal.add(:otto, page) }
+  }
+
+  expect show.study_break().refusal(show.board.deal, last) is none
+  show.study(last)
+  expect show.study_break().refusal(show.board.deal, last) == :taken_by(:juno)
+  expect show.study_break().open_pages(show.board.deal).is_empty()
+  show.study(none)
+
+  // You hold it, which matters more than that Juno took it.
+  expect show.study_break().student() == :you
+  expect show.study_break().refusal(show.board.deal, last) == :held_already
+}
