@@ -1,6 +1,6 @@
 // Everything that has happened in front of all three contestants. Nothing here is secret.
 import ./breaks { StudyBreak }
-import ./guide { Creature, Trait, Value, trait_count }
+import ./guide { Chapter, Creature, Trait, Value, trait_count }
 import ./pages { Deal }
 import ./seats { Seat, buzz_order }
 
@@ -27,6 +27,11 @@ pub data Board {
 }
 
 pub fn Board.round_number(self) -> Int { @earlier_answers.size + 1 }
+
+// Counts the creatures in this chapter that haven't yet been an answer.
+pub fn Board.creatures_left(self, chapter: Chapter) -> Int {
+  chapter.creatures().count(creature => not @earlier_answers.has(creature))
+}
 
 pub fn Board.score(self, seat: Seat) -> Int { @scores[Int(seat)] }
 

@@ -35,6 +35,12 @@ pub fn Trait.phrase(self, value: Value) -> Text { "{@verb} {@word(value)}" }
 
 pub fn chapter_of(creature: Creature) -> Chapter { Chapter.all[creature / chapter_size] }
 
+pub fn Chapter.creatures(self) -> List<Creature> {
+  claim every creature: Creature { result.has(creature) == (chapter_of(creature) == self) }
+
+  List.filled_by(chapter_size, at => Int(self) * chapter_size + at)
+}
+
 // A creature's value for each trait.
 type Profile = [Value; trait_count]
 

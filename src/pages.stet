@@ -45,6 +45,10 @@ pub fn Deal.holds(self, seat: Seat, chapter: Chapter, trait: Trait) -> Bool {
   @held[Int(seat)][Int(trait)][Int(chapter)]
 }
 
+pub fn Deal.page_count(self, seat: Seat, trait: Trait) -> Int {
+  Chapter.all.count(chapter => @holds(seat, chapter, trait))
+}
+
 pub fn Deal.add(edit self, seat: Seat, page: Page) {
   claim every holder: Seat, chapter: Chapter, trait: Trait {
     @holds(holder, chapter, trait)

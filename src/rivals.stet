@@ -1,7 +1,9 @@
-// How the computer contestants pick clues and decide to buzz. They're given only a View, so they
-// have to estimate what the others know from who holds which pages.
-import ./board { Clue, penalty }
-import ./guide { Chapter, Creature, Trait, Value, creature_count, value_count }
+// How the computer contestants pick clues, decide to buzz and choose pages. They're given at most a
+// View, so they have to estimate what the others know from who holds which pages.
+import ./board { Board, Clue, penalty }
+import ./breaks { StudyBreak }
+import ./guide { Creature, Trait, Value, creature_count, value_count }
+import ./pages { Page }
 import ./seats { Seat }
 import ./view { Lead, View }
 
@@ -46,6 +48,41 @@ pub fn pick(view: View) -> Trait uses nothing {
   view.board.hidden_traits().max_by(trait => {
     (worth_of_clue(view, view.seat, trait, foresight), pages_held(view, view.seat, trait))
   }) else panic("nobody is asked to pick when no clues are left")
+}
+
+// Returns the page to take in the present turn, or none if there's none to take. A contestant
+// buzzes first on the clues of the one before them, so they study what that one is likely to pick.
+pub fn choose_page(board: Board, study_break: StudyBreak) -> Page? uses nothing {
+  claim match result {
+    some(chosen) => breaks.is_open(study_break, board.deal, chosen) and every other: Page {
+      if other != chosen and breaks.is_open(study_break, board.deal, other) {
+        is_preferred(board, study_break.turns[0], chosen, other)
+      }
+    }
+    none => every page: Page { not breaks.is_open(study_break, board.deal, page) }
+  }
+
+  previous = study_break.student().previous()
+  study_break.open_pages(board.deal).min_by(page => {
+    held = board.deal.page_count(previous, page.trait)
+    (-held, -board.creatures_left(page.chapter), Int(page.trait), Int(page.chapter))
+  })
+}
+
+spec fn is_preferred(board: Board, seat: Seat, a: Page, b: Page) -> Bool {
+  previous: Seat = match seat {
+    :you => :otto
+    :juno => :you
+    :otto => :juno
+  }
+
+  held_a = board.deal.page_count(previous, a.trait)
+  held_b = board.deal.page_count(previous, b.trait)
+  if held_a != held_b { return held_a > held_b }
+  left_a = board.creatures_left(a.chapter)
+  left_b = board.creatures_left(b.chapter)
+  if left_a != left_b { return left_a > left_b }
+  if a.trait != b.trait { Int(a.trait) < Int(b.trait) } else { Int(a.chapter) < Int(b.chapter) }
 }
 
 fn weigh_ahead(view: View, depth: Int) -> Dilemma {
@@ -150,5 +187,5 @@ fn chance_of_value(view: View, creature: Creature, trait: Trait, value: Value) -
 }
 
 fn pages_held(view: View, seat: Seat, trait: Trait) -> Int {
-  Chapter.all.count(chapter => view.board.deal.holds(seat, chapter, trait))
+  view.board.deal.page_count(seat, trait)
 }

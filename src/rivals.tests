@@ -1,4 +1,6 @@
 import ./board { Buzz, Guesses }
+import ./breaks { TakenPage }
+import ./guide { Chapter }
 import ./helpers { after_clues, mystery_of }
 import ./show { Show }
 
@@ -50,6 +52,48 @@ test "a rival opens with a trait on which they're the expert" {
   }
 
   expect expert_picks >= 45
+}
+
+// In show 7 you're the expert on Voice and Lair, Juno on Coat and Diet, and Otto on Tail and Gait.
+// Returns the pages that this contestant would take if they had every turn of a break.
+fn pages_wanted(seat: Seat, take board: Board) -> List<Text> {
+  var wanted = List<Text>()
+  while choose_page(board, StudyBreak { turns: [seat] }) is some(page) {
+    wanted.push("{page.trait.title} {page.chapter.title}")
+    board.deal.add(seat, page)
+  }
+
+  wanted
+}
+
+test "a rival studies the best traits of the contestant before them, and then goes in order" {
+  board = Show.new(7).board
+  expect pages_wanted(:juno, board) == [
+    "Voice Marsh", "Voice Woods", "Voice Peaks", "Lair Marsh", "Lair Woods", "Gait Marsh",
+    "Gait Woods", "Gait Peaks", "Tail Peaks",
+  ]
+
+  expect pages_wanted(:otto, board)[..3] == ["Coat Marsh", "Coat Woods", "Diet Marsh"]
+  expect pages_wanted(:you, board)[..4] == ["Tail Marsh", "Tail Woods", "Tail Peaks", "Gait Marsh"]
+}
+
+test "between equally good traits, the chapter with most creatures left comes first" {
+  board = Board { ..Show.new(7).board, earlier_answers: [4, 0, 9] }
+  expect Chapter.all.map(chapter => board.creatures_left(chapter)) == [3, 4, 5]
+  expect pages_wanted(:juno, board)[..6]
+    == ["Voice Peaks", "Voice Woods", "Lair Woods", "Voice Marsh", "Lair Marsh", "Gait Peaks"]
+}
+
+test "a rival counts a page that was just gained, and passes over one that was just taken" {
+  var board = Show.new(7).board
+  page = Page { trait: :coat, chapter: :marsh }
+  board.deal.add(:you, page)
+  study_break = StudyBreak { turns: [:otto], taken: [TakenPage { seat: :you, page }] }
+  expect choose_page(board, study_break) == Page { trait: :coat, chapter: :woods }
+
+  // With every page on Diet, Otto is as good at it as at Tail and Gait, and it comes earlier.
+  for chapter in Chapter.all { board.deal.add(:otto, Page { trait: :diet, chapter }) }
+  expect pages_wanted(:you, board)[0] == "Diet Peaks"
 }
 
 // Ways for a test to play your seat.

@@ -13,6 +13,13 @@ pub table Seat.next(self) -> Seat {
   :otto => :you
 }
 
+// Returns the contestant on whose clues this one buzzes first.
+pub fn Seat.previous(self) -> Seat {
+  claim buzz_order(result)[0] == self
+
+  @next().next()
+}
+
 // Returns the order that settles simultaneous buzzes on a clue. Whoever picked the clue comes last,
 // so a clue that helps everyone is a gift to the others.
 pub fn buzz_order(picker: Seat) -> [Seat; 3] {
