@@ -1,7 +1,17 @@
 // Makes sense of a line that the player typed.
-import ./guide { Creature, Trait }
+import ./guide { Chapter, Creature, Trait }
+import ./pages { Page }
 
-pub type Command = wait | pick(Trait) | buzz(Creature) | notes | pages | help | quit | unknown
+pub type Command =
+  | wait
+  | pick(Trait)
+  | buzz(Creature)
+  | study(Page)
+  | notes
+  | pages
+  | help
+  | quit
+  | unknown
 
 // A shorter start of a name could be a slip, such as "n" for no, and a buzz can't be taken back.
 const shortest_name = 3
@@ -17,12 +27,19 @@ pub fn parse(line: Str, names: [Text]) -> Command {
     ["pick", word] => parse_pick(word) else :unknown
     ["buzz", word] => parse_buzz(word, names) else :unknown
     [word] => parse_pick(word) else parse_buzz(word, names) else :unknown
+    [trait, chapter] => parse_study(trait, chapter) else :unknown
     else => :unknown
   }
 }
 
-fn parse_pick(word: Str) -> Command? {
-  :pick(try Trait.all.first_where(trait => trait.name.starts_with(word)))
+fn parse_trait(word: Str) -> Trait? { Trait.all.first_where(trait => trait.name.starts_with(word)) }
+
+fn parse_pick(word: Str) -> Command? { :pick(try parse_trait(word)) }
+
+fn parse_study(trait_word: Str, chapter_word: Str) -> Command? {
+  trait = try parse_trait(trait_word)
+  chapter = try Chapter.all.first_where(each => each.name.starts_with(chapter_word))
+  :study(Page { trait, chapter })
 }
 
 fn parse_buzz(word: Str, names: [Text]) -> Command? {

@@ -39,4 +39,22 @@ test "the start of a name either buzzes on that creature or costs nothing" (seed
   }
 }
 
+test "a page is any start of a trait and then of a chapter, in either case" {
+  trait = each(Trait.all)
+  chapter = each(Chapter.all)
+  for trait_size in 1..=trait.title.size {
+    for chapter_size in 1..=chapter.title.size {
+      line = " {trait.title.first_bytes(trait_size)}  {chapter.title.first_bytes(chapter_size)}"
+      expect parse(line, names) == :study(Page { trait, chapter })
+      expect parse(line.upper_ascii(), names) == :study(Page { trait, chapter })
+    }
+  }
+}
+
+test "nothing else is taken for a page" {
+  line =
+    each("marsh coat", "marsh", "cm", "coats marsh", "coat marshes", "c m w", "pick c m", "c 1")
+  expect parse(line, names) == :unknown
+}
+
 test "any line at all can be read" (line: Text) { expect parse(line, names) succeeds }
