@@ -2,8 +2,9 @@
 import io
 import ./board { Guesses }
 import ./commands { Command }
-import ./guide { Creature, Trait }
+import ./guide { Creature, Guide, Trait }
 import ./narration
+import ./pages { Page }
 import ./recap
 import ./rivals
 import ./screens
@@ -12,8 +13,8 @@ import ./show { Show }
 // The player typed quit, or their input ended.
 type PlayerLeft {}
 
-pub fn play(seed: Int) {
-  var show = Show.new(seed), input = io.stdin()
+pub fn play(seed: Int, has_breaks: Bool) {
+  var show = Show.new(seed, has_breaks), input = io.stdin()
   play_show(edit show, edit input, seed) catch PlayerLeft(_) {
     say("You leave the studio. Scores: {screens.scores(show.board)}.")
   }
@@ -24,13 +25,14 @@ fn say(text: Str) { Console.print("\n{text}") }
 
 fn play_show(edit show: Show, edit input: io.Reader, seed: Int) {
   Console.print(narration.welcome(seed))
-  say(narration.help())
+  say(narration.help(show.has_breaks))
   loop {
     pause(show, edit input, "Press Enter for round {show.board.round_number()}.")
     play_round(edit show, edit input)
     if not show.has_rounds_left() { break }
     say("Scores: {screens.scores(show.board)}.")
     show.start_next_round()
+    if show.has_breaks { play_break(edit show, edit input) }
   }
 
   say("The host opens the whole guide at last.")
@@ -99,6 +101,50 @@ fn open_buzzers(edit show: Show, edit input: io.Reader) {
   }
 }
 
+fn play_break(edit show: Show, edit input: io.Reader) {
+  // A break reads what's on the guide's pages only through your own view.
+  claim never uses Guide.value except [Show.view]
+  claim before Show.view(_, seat) { seat is :you }
+
+  say(narration.study_order(show.study_break().turns))
+  while show.board.phase is :studying(_) { take_turn(edit show, edit input) }
+}
+
+fn take_turn(edit show: Show, edit input: io.Reader) {
+  study_break = show.study_break()
+  student = study_break.student()
+  var page = rivals.choose_page(show.board, study_break) else {
+    show.study(none)
+    say(narration.no_page_left(student))
+    return
+  }
+
+  if student is :you { page = ask_page(show, edit input, suggestion: page) }
+  show.study(page)
+  say(narration.studies(student, page))
+  if student is :you {
+    say(screens.chapter_notes(show.view(:you), show.guide.names, page.chapter))
+  }
+}
+
+fn ask_page(show: Show, edit input: io.Reader, suggestion: Page) -> Page {
+  say(screens.pages(show.board.deal, Trait.all))
+  say(narration.creatures_left(show.board))
+  prompt = "Study which page? Type a trait and a chapter, or press Enter for "
+    + "{suggestion.trait.title} {suggestion.chapter.title}."
+  loop {
+    match ask(show, edit input, prompt) {
+      :wait => return suggestion
+      :study(page) => match show.study_break().refusal(show.board.deal, page) {
+        none => return page
+        some(:held_already) => say("You have that page already.")
+        some(:taken_by(seat)) => say("{seat.title} has taken that page for this break.")
+      }
+      else => say("Type a trait and a chapter, or help.")
+    }
+  }
+}
+
 fn ask_pick(show: Show, edit input: io.Reader) -> Trait {
   hidden = show.board.hidden_traits()
   if hidden is [only] { return only }
@@ -139,7 +185,7 @@ fn ask(show: Show, edit input: io.Reader, prompt: Str) -> Command {
     match commands.parse(line.utf8_lossy(), show.guide.names) {
       :notes => show_notes(show)
       :pages => say(screens.pages(show.board.deal, Trait.all))
-      :help => say(narration.help())
+      :help => say(narration.help(show.has_breaks))
       :quit => fail PlayerLeft {}
       other => return other
     }

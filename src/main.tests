@@ -8,10 +8,11 @@ import ./narration
 import ./screens
 
 // Returns what a show prints when it's given these lines, after the Enter that starts it.
-fn transcript(lines: [Text], seed: Int = 7) -> Text {
+fn transcript(lines: [Text], seed: Int = 7, has_breaks: Bool = false) -> Text {
   var output = ""
+  options = if has_breaks { "--seed={seed} --study" } else { "--seed={seed}" }
   scenarios.run(main, autostart: false, () => {
-    result = run_command("--seed={seed}", input: "\n" + lines.map(line => "{line}\n").join(""))
+    result = run_command(options, input: "\n" + lines.map(line => "{line}\n").join(""))
     expect result.exit_code == 0 and result.stderr == ""
     output = result.stdout
   })
@@ -96,6 +97,87 @@ test "each question is printed before its answer is read" with scenarios {
     process.type_text("quit\n")
     expect process.wait_for_exit(1s) == 0
   })
+}
+
+test "a break shows your choices, and then your notes on the chapter you chose" with scenarios {
+  output = transcript(["", "gait", "", "", "lair peaks", "notes", "pages"], 2, has_breaks: true)
+  expect output.contains("""
+    Scores: You 0, Juno 8, Otto 0.
+
+    Study break: you, then Otto.
+
+      Pages on  You           Juno          Otto
+      Coat      all           .             Marsh, Peaks
+      Diet      .             all           Woods
+      Voice     Marsh, Peaks  all           .
+      Tail      .             Marsh, Peaks  all
+      Lair      Woods         .             all
+      Gait      all           Woods         .
+
+    Creatures left: Marsh 5, Woods 4, Peaks 5.
+
+    Study which page? Type a trait and a chapter, or press Enter for Tail Marsh.
+
+    You study Lair in the Peaks.
+
+                             Coat    Diet  Voice  Tail  Lair    Gait
+      Peaks  11  Umbock      fur     .     gong   .     clocks  gliding
+             12  Vexster     moss    .     goose  .     wells   hopping
+             13  Whiflewisp  scales  .     gong   .     wells   gliding
+             14  Yarnaloo    moss    .     goose  .     wells   rolling
+             15  Zigox       scales  .     goose  .     boots   rolling
+
+    Otto studies Diet in the Marsh.
+
+    Press Enter for round 2.
+    """)
+  expect output.contains("  Peaks  11  Umbock      fur     .     gong    .     clocks  gliding\n")
+  expect output.contains("  Diet      .             all           Marsh, Woods\n")
+}
+
+test "if you won the round, only the rivals study" with scenarios {
+  expect transcript(["", "", "voice", "12"], 17, has_breaks: true).contains("""
+    Study break: Otto, then Juno.
+
+    Otto studies Coat in the Woods.
+
+    Juno studies Voice in the Woods.
+
+    Press Enter for round 2.
+    """)
+}
+
+test "a page that you can't take costs nothing, and only the prompt is repeated" with scenarios {
+  round: List<Text> = ["", "", "diet", "", "", ""]
+  tries: List<Text> = ["coat woods", "voice peaks", "marsh coat", "coat", "7", "pass"]
+  output = transcript(round + tries, 78, has_breaks: true)
+  prompt = "Study which page? Type a trait and a chapter, or press Enter for Coat Peaks."
+  replies = output.split_text("\n\n{prompt}\n\n").list()
+  expect replies[1..6] == [
+    "You have that page already.",
+    "Otto has taken that page for this break.",
+    "Type a trait and a chapter, or help.",
+    "Type a trait and a chapter, or help.",
+    "Type a trait and a chapter, or help.",
+  ]
+
+  expect replies[6].starts_with("You study Coat in the Peaks.\n")
+}
+
+test "you can look things up in a break, or leave" with scenarios {
+  round: List<Text> = ["", "gait", "", ""]
+  output = transcript(round + ["notes", "pages", "help", "quit", "c m"], 2, has_breaks: true)
+  expect output.count("Study which page?") == 4 and output.count("Your notes.") == 2
+  expect output.count("  To study  type a trait and a chapter, such as coat marsh or c m\n") == 2
+  expect output.ends_with("Tail Marsh.\n\nYou leave the studio. Scores: You 0, Juno 8, Otto 0.\n")
+}
+
+test "a page can't be studied outside a break" with scenarios {
+  has_breaks = each(false, true)
+  output = transcript(["coat marsh", "voice", "coat marsh", "kipkin", "coat marsh"], 7, has_breaks)
+  expect output.contains("Type a trait, or help.") and output.contains("That isn't a creature")
+  expect output.count("Press Enter for round 2.") == 2 and not output.contains("You study")
+  expect output.contains("Study break") == has_breaks and output.contains("To study") == has_breaks
 }
 
 // Adds up what the host said that this contestant won and lost.

@@ -1,6 +1,7 @@
 // The sentences that the player reads.
 import ./board { Board, Buzz, Clue, Guesses, first_prize, penalty }
-import ./guide { Creature, Guide, Trait }
+import ./guide { Chapter, Creature, Guide, Trait }
+import ./pages { Page }
 import ./screens
 import ./seats { Seat }
 import ./show { round_count }
@@ -14,7 +15,11 @@ pub fn welcome(seed: Int) -> Text {
     """
 }
 
-pub fn help() -> Text {
+pub fn help(has_breaks: Bool) -> Text {
+  if has_breaks { "{round_help()}\n\n{break_help}" } else { round_help() }
+}
+
+fn round_help() -> Text {
   """
     Each round has a mystery creature. Take turns picking which of its traits the
     host reveals, and try to pick one that helps only you. After any clue, anyone
@@ -29,6 +34,14 @@ pub fn help() -> Text {
       Any time  notes (all that you studied), pages (who studied what), help, quit
     """
 }
+
+const break_help = """
+  Between rounds, all but the round's winner study one more page, lowest score
+  first. If one of them is alone in last place, they then study a second. No two
+  may take the same page in one break.
+
+    To study  type a trait and a chapter, such as coat marsh or c m
+  """
 
 // Joins words as in "a, b and c".
 pub fn listed(words: [Text], conjunction: Str) -> Text {
@@ -83,6 +96,22 @@ pub fn answer(guide: Guide, creature: Creature) -> Text {
     It {listed(phrases[..3], "and")}.
     It {listed(phrases[3..], "and")}.
     """
+}
+
+pub fn study_order(turns: [Seat]) -> Text { "Study break: {mentions(turns).join(", then ")}." }
+
+pub fn creatures_left(board: Board) -> Text {
+  counts = Chapter.all.map(chapter => "{chapter.title} {board.creatures_left(chapter)}")
+  "Creatures left: {counts.join(", ")}."
+}
+
+pub fn studies(seat: Seat, page: Page) -> Text {
+  verb = if seat is :you { "study" } else { "studies" }
+  "{seat.title} {verb} {page.trait.title} in the {page.chapter.title}."
+}
+
+pub fn no_page_left(seat: Seat) -> Text {
+  "{seat.title} {if seat is :you { "have" } else { "has" }} no page left to take."
 }
 
 pub fn final_result(board: Board) -> Text {

@@ -42,6 +42,11 @@ pub fn notes(view: View, names: [Text]) -> Text {
   full_table(names, creature => studied_cells(view, creature))
 }
 
+pub fn chapter_notes(view: View, names: [Text], chapter: Chapter) -> Text {
+  creatures = chapter.creatures()
+  creature_table(names, [trait_heading()], creatures, at => studied_cells(view, creatures[at]))
+}
+
 pub fn whole_guide(guide: Guide) -> Text {
   full_table(guide.names, creature => {
     Trait.all.map(trait => copy trait.word(guide.value(creature, trait)))

@@ -3,6 +3,7 @@
 set -eu
 
 "$PROGRAM" --help | grep -q usage
+"$PROGRAM" --help | grep -q -- '--study .*between rounds'
 
 code=0
 "$PROGRAM" --seed many 2> err || code=$?
