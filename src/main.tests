@@ -180,6 +180,18 @@ test "a page can't be studied outside a break" with scenarios {
   expect output.contains("Study break") == has_breaks and output.contains("To study") == has_breaks
 }
 
+test "the recap says who wouldn't have known without the breaks" with scenarios {
+  first: List<Text> = ["", "", "lair", "", "gait woods", ""]
+  output = transcript(first + ["", "lair", "", "", "10", "quit"], 61, has_breaks: true)
+  expect output.contains("""
+    You could have known at clue 5, but were already out.
+    Juno could have known once Blunadon was ruled out, but was already out.
+    Otto could have known at clue 6, and won the round.
+    Without the study breaks, Otto would still have had 2 suspects.
+    Juno gambled at 50%, rating a buzz at 0.5 points and a wait at 0.0.
+    """)
+}
+
 // Adds up what the host said that this contestant won and lost.
 fn announced_points(output: Str, name: Str) -> Int {
   output.lines().sum(line => match line.words().list() {

@@ -50,10 +50,12 @@ pub fn listed(words: [Text], conjunction: Str) -> Text {
   "{words[..words.size - 1].join(", ")} {conjunction} {last}"
 }
 
-// Returns names for the middle of a sentence, where "you" has no capital.
-fn mentions(seats: [Seat]) -> List<Text> {
-  seats.map(seat => if seat is :you { "you" } else { copy seat.title })
+// Returns a name for the middle of a sentence, where "you" has no capital.
+pub fn mention(seat: Seat) -> Text {
+  if seat is :you { "you" } else { copy seat.title }
 }
+
+fn mentions(seats: [Seat]) -> List<Text> { seats.map(seat => mention(seat)) }
 
 // Returns a subject with its verb, as in "You pick" or "Juno picks".
 pub fn does(seat: Seat, verb: Str) -> Text {

@@ -10,7 +10,7 @@ import ./view { View }
 
 pub fn describe(show: Show) -> Text {
   views = Seat.all.map(seat => show.view(seat))
-  lines = views.map(view => when_known(show, view)) + gambles(show)
+  lines = views.flat_map(view => when_known(show, view)) + gambles(show)
   heading = "Recap: everyone's number of suspects, and their odds on the right one."
   [heading, timeline(show, views), lines.join("\n")].join("\n\n")
 }
@@ -44,9 +44,10 @@ fn standing(view: View, answer: Creature) -> Text {
   "{leads.size} {"({screens.percent(lead.chance)})".pad_start(6)}"
 }
 
-fn when_known(show: Show, view: View) -> Text {
+fn when_known(show: Show, view: View) -> List<Text> {
   who = view.seat.title
-  moment = hindsight.first_certain_moment(view) else return "{who} {what_was_missing(show, view)}."
+  moment =
+    hindsight.first_certain_moment(view) else return ["{who} {what_was_missing(show, view)}."]
   then = hindsight.rewind(view, moment).board
   when = match then.events.last() {
     some(:clue(_)) => "at clue {then.clue_count()}"
@@ -62,7 +63,16 @@ fn when_known(show: Show, view: View) -> Text {
     "but missed out"
   }
 
-  "{who} could have known {when}, {outcome}."
+  var lines: List<Text> = ["{who} could have known {when}, {outcome}."]
+  if without_breaks(show, view.seat, moment) is some(line) { lines.push(line) }
+  lines
+}
+
+// Returns none if this contestant's first pages would have made them sure at that moment too.
+fn without_breaks(show: Show, seat: Seat, moment: Size) -> Text? {
+  suspects = hindsight.rewind(show.view_from_first_pages(seat), moment).suspects()
+  if suspects.size == 1 { return none }
+  "Without the study breaks, {narration.mention(seat)} would still have had {suspects.size} suspects."
 }
 
 fn what_was_missing(show: Show, view: View) -> Text {

@@ -14,6 +14,7 @@ pub type Show {
   pub readonly guide: Guide,
   pub readonly board: Board,
   pub readonly has_breaks: Bool,
+  first_deal: Deal,
   mystery: Creature,
   rng: random.Rng,
 }
@@ -31,6 +32,8 @@ pub type Show {
   claim every method except [start_next_round] { @mystery == old @mystery and @rng == old @rng }
   // Pages change only by a turn in a break, which only comes before a round's first clue.
   claim every method except [study] { @board.deal == old @board.deal }
+  claim every method { @first_deal == old @first_deal }
+  claim @has_breaks or @board.deal == @first_deal
   claim if @board.phase is :studying(_) { @has_breaks and @board.events.is_empty() }
   claim every method except [start_next_round, study] {
     if @board.phase is :studying(_) { @board.phase == old @board.phase }
@@ -54,7 +57,7 @@ spec fn next_still_in(board: Board) -> Seat {
 }
 
 pub fn Show.new(seed: Int, has_breaks: Bool = false) -> Show {
-  claim result.has_breaks == has_breaks
+  claim result.has_breaks == has_breaks and result.first_deal == result.board.deal
   claim result.board
     == Board { deal: result.board.deal, opener: result.board.opener, picker: result.board.opener }
 
@@ -63,7 +66,14 @@ pub fn Show.new(seed: Int, has_breaks: Bool = false) -> Show {
   deal = Deal.shuffle(edit rng)
   opener = Seat.all[rng.below(Seat.all.size)]
   mystery = choose_mystery([], edit rng)
-  Show { guide, board: Board { deal, opener, picker: opener }, has_breaks, mystery, rng }
+  Show {
+    guide,
+    board: Board { deal, opener, picker: opener },
+    has_breaks,
+    first_deal: deal,
+    mystery,
+    rng,
+  }
 }
 
 fn choose_mystery(earlier_answers: [Creature], edit rng: random.Rng) -> Creature {
@@ -82,6 +92,15 @@ pub fn Show.view(self, seat: Seat) -> View {
   claim result.is_suspect(@mystery)
 
   View { seat, notes: Notes.study(@guide, @board.deal, seat), board: @board }
+}
+
+// Returns the view that this contestant would have now, if there had been no study breaks.
+pub fn Show.view_from_first_pages(self, seat: Seat) -> View {
+  claim result.notes == Notes.study(@guide, @first_deal, seat)
+  claim result.seat == seat and result.board == Board { ..@board, deal: @first_deal }
+
+  board = Board { ..@board, deal: @first_deal }
+  View { seat, notes: Notes.study(@guide, board.deal, seat), board }
 }
 
 // Two shows look the same to a contestant if they agree on the public events and on that

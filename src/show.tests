@@ -138,7 +138,7 @@ test "a break only adds pages, to those who are due them, and never one page twi
   }
 }
 
-test "studying changes neither the guide, the openers nor the mystery creatures" (
+test "studying changes neither the guide, the first pages, the openers nor the mysteries" (
   seed: Int,
   plans: [RoundPlan; 5],
 ) {
@@ -150,6 +150,7 @@ test "studying changes neither the guide, the openers nor the mystery creatures"
     studied.play_until_break(plan)
     studied.start_next_round()
     studied.finish_break(plan)
+    expect Seat.all.all(seat => studied.view_from_first_pages(seat).notes == plain.view(seat).notes)
     expect studied.mystery == plain.mystery and studied.board.picker == plain.board.picker
   }
 
