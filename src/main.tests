@@ -1,6 +1,8 @@
 // These tests run the real main on a simulated machine. In show 7 you pick first, and the first
 // mystery creature is number 7, the Kipkin.
+import codec
 import random
+import sha256
 import server/scenarios { becomes_true, run_command, start_command }
 import ./board { Guesses }
 import ./guide { creature_count }
@@ -190,6 +192,45 @@ test "the recap says who wouldn't have known without the breaks" with scenarios 
     Without the study breaks, Otto would still have had 2 suspects.
     Juno gambled at 50%, rating a buzz at 0.5 points and a wait at 0.0.
     """)
+}
+
+test "if nobody won, all three study, and your second turn shows the new pages" with scenarios {
+  output = transcript(["", "", "voice", "", "2", "G P", ""], 73, has_breaks: true)
+  expect output.contains("Study break: you, then Otto, then Juno, then you.\n")
+  expect output.contains("You study Gait in the Peaks.\n")
+  expect output.contains("  Gait      Peaks         all           Woods\n")
+  expect output.contains("You study Coat in the Marsh.\n")
+}
+
+test "once you hold every page, you lose your turn without being asked" with scenarios {
+  lines = "1////coat/1////1////7////coat/4///4".split('/').map(line => copy line)
+  output = transcript(lines, 105, has_breaks: true)
+  expect output.contains("Otto studies Diet in the Peaks.\n\nYou have no page left to take.\n")
+  expect output.contains("Without the study breaks, you would still have had 4 suspects.\n")
+  expect output.count("Study break: ") == 5 and output.contains("Final scores: ")
+}
+
+// Each has a seed, whether there are breaks, the lines typed with a slash between them, and the
+// start of the SHA-256 of all that the owner's case prints.
+test "the owner's cases for study breaks are printed word for word" with scenarios {
+  (seed, has_breaks, typed, digest) = each(
+    (2, true, "/gait///lair peaks/notes/pages/", "b39330b4803c"),
+    (17, true, "//voice/12/pages", "81d93ece5f27"),
+    (78, true, "//diet////coat woods/voice peaks/marsh coat/coat/7/help/pass", "dc2710b18588"),
+    (73, true, "//voice//2/G P/", "a835c6e5613b"),
+    (61, true, "//lair//gait woods///lair///10/quit", "323eba22c3af"),
+    (
+      54,
+      true,
+      "diet////gait/1/L P/////diet/14//lair woods///diet//3//diet//6///10///gait/5",
+      "75e3811f5291",
+    ),
+    (105, true, "1////coat/1////1////7////coat/4///4", "ad3dde112327"),
+    (71, false, "coat//////coat/1/1/coat marsh/help", "5534274e5f46"),
+  )
+
+  output = transcript(typed.split('/').map(line => copy line), seed, has_breaks)
+  expect codec.hex(sha256.sha256(output)).starts_with(digest)
 }
 
 // Adds up what the host said that this contestant won and lost.
