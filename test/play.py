@@ -10,15 +10,17 @@ import re
 import signal
 import subprocess
 
-from recaps import SEATS, TRAITS, Miss, Round, check_recap, clue_count, does, percent, read_notes
+from breaks import PAGES, check_break, check_pages_tables
+from recaps import (SEATS, TRAITS, Miss, Round, check_recap, clue_count, does, notes_from, percent,
+                    read_pages)
 
 LOOKUPS = ["notes", "pages"]
 ROW = re.compile(r"^  (?:Marsh|Woods|Peaks)? +\d+  (\w+) +(.*)$", re.M)
 
 # The verbs that a contestant may have: the form for you or for several, and the form for one rival.
 VERBS = {verb: verb + "s" for verb in "face leave lose pick say share win".split()}
-VERBS |= {verb: verb for verb in "can't could gambled missed needed won".split()}
-VERBS |= {"were": "was"}
+VERBS |= {verb: verb for verb in "can't could gambled missed needed won would".split()}
+VERBS |= {"were": "was", "have": "has", "study": "studies"}
 
 
 def steady(traits=None, leads=None):
@@ -42,9 +44,27 @@ def erratic(seed):
     return player
 
 
-def play(seed, player=steady):
+def reckless(traits=None, leads=None):
+    """Buzzes at once on the worst suspect, so as to come last and run out of pages."""
+    return traits[0] if traits else min(leads)[1]
+
+
+def any_page(seed):
+    """Returns a student who names any page, whole or cut short, or presses Enter, or slips."""
+    rng = random.Random(seed)
+
+    def student():
+        if rng.random() < 0.2:
+            return rng.choice(["", "wait", "pass", "coat", "7", "marsh coat"])
+        line = " ".join(word[:rng.randint(1, 5)] for word in rng.choice(PAGES))
+        return rng.choice([line, line.lower(), line.upper()])
+    return student
+
+
+def play(seed, player=steady, student=None):
     """Returns the transcript, with each of the player's moves after a ">" below its question."""
-    game = subprocess.Popen([os.environ["PROGRAM"], f"--seed={seed}"], text=True,
+    options = [f"--seed={seed}"] + (["--study"] if student else [])
+    game = subprocess.Popen([os.environ["PROGRAM"], *options], text=True,
                             stdin=subprocess.PIPE, stdout=subprocess.PIPE)
     transcript, leads = "", []
     print("pages", file=game.stdin, flush=True)  # The checks need to know who studied what.
@@ -61,6 +81,8 @@ def play(seed, player=steady):
             transcript += answer(game, player(traits=re.findall("|".join(TRAITS), line)))
         elif line.startswith("Buzz?"):
             transcript += answer(game, player(leads=leads))
+        elif line.startswith("Study which page?"):
+            transcript += answer(game, student())
     assert game.wait() == 0
     return transcript
 
@@ -162,30 +184,45 @@ def check_verbs(transcript):
             assert verb in forms, f"{subject} {rest}"
 
 
-def check_show(transcript):
+def check_your_pages(text, held, guide):
+    """You're shown all of your own pages and no others, and just who holds which."""
+    notes = notes_from(held, guide)["You"]
+    for name, cells in ROW.findall(text):
+        assert cells.split()[:6] == [notes[name].get(trait, ".") for trait in TRAITS], name
+    check_pages_tables(text, held)
+
+
+def check_show(transcript, has_breaks=False):
+    """Returns what the seed alone decides: the guide, first pages, openers and answers."""
     check_verbs(transcript)
     played, ending = transcript.split("The host opens the whole guide")
     guide = {name: tuple(cells.split()) for name, cells in ROW.findall(ending)}
     assert len(guide) == len(set(guide.values())) == 15
-    notes = read_notes(played, guide)
-    for name, cells in ROW.findall(played):  # You're shown all of your own pages, and no others.
-        assert cells.split()[:6] == [notes["You"][name].get(trait, ".") for trait in TRAITS], name
-    holdings = re.findall(rf"^  (?:{'|'.join(TRAITS)}) .*", played, re.M)
-    assert len({tuple(re.split("  +", row)) for row in holdings}) == 6, holdings
+    held = read_pages(played)
+    first_notes = notes_from(held, guide)
+    welcome, *texts = transcript.split("=== Round")
+    check_your_pages(welcome, held, guide)
 
     rounds, scores = [], dict.fromkeys(SEATS, 0)
-    for text in transcript.split("=== Round")[1:]:
+    for text in texts:
+        text, *study_break = re.split("(?=Study break:)", text)
+        check_your_pages(text.split("The host opens")[0], held, guide)
         check_round(text, guide)
-        round_ = Round(text, guide, notes, [earlier.answer for earlier in rounds])
+        answers = [earlier.answer for earlier in rounds]
+        round_ = Round(text, guide, notes_from(held, guide), answers)
         check_your_screens(round_)
         check_moves(round_)
         check_scores(round_, scores)
-        check_recap(round_)
+        check_recap(round_, unstudied=Round(text, guide, first_notes, answers))
         rounds.append(round_)
+        assert len(study_break) == (has_breaks and len(rounds) < 6), study_break
+        if study_break:
+            check_break(study_break[0], round_, scores, held)
 
     assert len(rounds) == len({round_.answer for round_ in rounds}) == 6
     openers = [round_.events[0].picker for round_ in rounds]
     assert openers == (SEATS * 3)[SEATS.index(openers[0]):][:6], openers
+    return guide, first_notes, openers, [round_.answer for round_ in rounds]
 
 
 def fingerprint(transcripts):
@@ -207,3 +244,13 @@ for words in ["known at clue", "was ruled out", "and won the round", "but missed
     assert words in later_rounds, words  # Each kind of sentence was checked after round 1 too.
 assert play(3) == play(3)
 assert fingerprint(transcripts) == "fce002e741853f59", fingerprint(transcripts)
+
+studied = ""
+for seed in [*range(60), 156, 219]:  # In the last two, a rival runs out of pages.
+    transcript = play(seed, [steady, erratic(seed), reckless][seed % 3], any_page(seed))
+    assert check_show(transcript, has_breaks=True) == check_show(play(seed)), seed
+    studied += transcript
+for words in ["You have no page left", "Juno has no page left", "Otto has no page left",
+              "that page already", "has taken that page", "a chapter, or help",
+              "you would still", "Juno would still", "Otto would still"]:
+    assert words in studied, words

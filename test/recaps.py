@@ -23,6 +23,10 @@ def does(seat, verb):
     return f"{seat} {verb}" if seat == "You" else f"{seat} {verb}s"
 
 
+def mention(seat):
+    return "you" if seat == "You" else seat
+
+
 def percent(chance):
     return f"{max(math.floor(chance * 100 + 0.5), 1)}%"
 
@@ -31,16 +35,23 @@ def clue_count(events):
     return sum(isinstance(event, Clue) for event in events)
 
 
-def read_notes(transcript, guide):
-    """Returns what each contestant studied, as notes[seat][creature][trait]."""
-    notes = {seat: {name: {} for name in guide} for seat in SEATS}
+def read_pages(transcript):
+    """Returns each contestant's first pages, as a set of (trait, chapter)."""
+    held = {seat: set() for seat in SEATS}
     for row in transcript.split("Pages on")[1].splitlines()[1:7]:
         trait, *holdings = cells(row)
-        for seat, held in zip(SEATS, holdings):
-            for at, name in enumerate(guide):
-                if held == "all" or CHAPTERS[at // 5] in held:
-                    notes[seat][name][trait] = guide[name][TRAITS.index(trait)]
-    return notes
+        for seat, cell in zip(SEATS, holdings):
+            held[seat] |= {(trait, chapter) for chapter in CHAPTERS
+                           if cell == "all" or chapter in cell}
+    return held
+
+
+def notes_from(held, guide):
+    """Returns what each contestant studied, as notes[seat][creature][trait]."""
+    return {seat: {name: {trait: word for trait, word in zip(TRAITS, guide[name])
+                          if (trait, CHAPTERS[at // 5]) in held[seat]}
+                   for at, name in enumerate(guide)}
+            for seat in SEATS}
 
 
 class Round:
@@ -112,6 +123,14 @@ def true_verdicts(round_, seat):
     return [f"{seat} could never have been sure, even with all six clues."]
 
 
+def without_breaks(round_, unstudied, seat):
+    """Returns the lines that follow this contestant's verdict, of which there's one or none."""
+    known = next((events for events in round_.moments() if round_.is_sure(seat, events)), None)
+    if known is None or (count := len(unstudied.odds(seat, known))) == 1:
+        return []
+    return [f"Without the study breaks, {mention(seat)} would still have had {count} suspects."]
+
+
 def listed(words):
     return " and ".join(", ".join(words).rsplit(", ", 1))
 
@@ -151,15 +170,19 @@ def check_gamble(line, round_, seat, name, events):
     assert 0 <= wait <= buzz, line
 
 
-def check_recap(round_):
+def check_recap(round_, unstudied):
+    """`unstudied` is the same round, seen through everyone's first pages."""
     _, table, sentences = round_.recap.split("\n\n")[:3]
     rows = [" ".join(row.split()) for row in table.splitlines()]
     timeline = [timeline_row(round_, events) for events in round_.moments()]
     assert rows == [" ".join(SEATS)] + timeline, (table, timeline)
 
     lines, gambled = sentences.splitlines(), gambles(round_)
-    assert len(lines) == len(SEATS) + len(gambled), sentences
-    for seat, line in zip(SEATS, lines):
+    for seat in SEATS:
+        line = lines.pop(0)
         assert line in true_verdicts(round_, seat), (line, true_verdicts(round_, seat))
-    for line, gamble in zip(lines[len(SEATS):], gambled):
+        for expected in without_breaks(round_, unstudied, seat):
+            assert lines.pop(0) == expected, (sentences, expected)
+    assert len(lines) == len(gambled), sentences
+    for line, gamble in zip(lines, gambled):
         check_gamble(line, round_, *gamble)
