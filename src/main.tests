@@ -303,10 +303,22 @@ fn Script.open_buzzers(edit self, edit show: Show, edit rng: random.Rng) -> Text
     + "{dilemma.if_buzzing.to_fixed(1)} points and a wait at {dilemma.if_waiting.to_fixed(1)}."
 }
 
+// You take any open page, and a rival is asked with nothing but the board.
+fn Script.take_turn(edit self, edit show: Show, edit rng: random.Rng) {
+  study_break = show.study_break()
+  open = study_break.open_pages(show.board.deal)
+  if study_break.student() is :you and rng.choice(open) is some(page) {
+    @typed.push("{page.trait.name} {page.chapter.name}")
+    show.study(page)
+  } else {
+    show.study(rivals.choose_page(show.board, study_break))
+  }
+}
+
 // Plays a whole show without game.stet or recap.stet. You move at random, and each rival is asked
 // with nothing but their own view.
-fn rehearse(seed: Int, your_seed: Int) -> Script {
-  var show = Show.new(seed), rng = random.new(your_seed), script = Script {}
+fn rehearse(seed: Int, your_seed: Int, has_breaks: Bool) -> Script {
+  var show = Show.new(seed, has_breaks), rng = random.new(your_seed), script = Script {}
   loop {
     var gambles = List<Text>()
     while not show.board.is_over() {
@@ -316,8 +328,9 @@ fn rehearse(seed: Int, your_seed: Int) -> Script {
 
     script.printed.append(gambles)
     if not show.has_rounds_left() { return script }
-    script.typed.push("")
     show.start_next_round()
+    while show.board.phase is :studying(_) { script.take_turn(edit show, edit rng) }
+    script.typed.push("")
   }
 }
 
@@ -327,8 +340,9 @@ test "in every round, the rivals move on their own views and the recap gives the
   your_seed: Int,
 ) with scenarios {
   set_time_limit(120s)
-  script = rehearse(seed, your_seed)
-  output = transcript(script.typed, seed)
+  has_breaks = each(false, true)
+  script = rehearse(seed, your_seed, has_breaks)
+  output = transcript(script.typed, seed, has_breaks)
   moves = output.lines().filter(line => {
     line.words().list() is ["Clue", _, "for", ..]
       | ["BZZT!", ..]

@@ -54,6 +54,13 @@ test "a rival opens with a trait on which they're the expert" {
   expect expert_picks >= 45
 }
 
+test "a rival sees more danger in an opponent who has studied the clues" {
+  var view = after_clues(7, [:voice, :diet]).view(:juno)
+  before = danger_from(view, :otto)
+  for chapter in Chapter.all { view.board.deal.add(:otto, Page { trait: :diet, chapter }) }
+  expect danger_from(view, :otto) > before
+}
+
 // In show 7 you're the expert on Voice and Lair, Juno on Coat and Diet, and Otto on Tail and Gait.
 // Returns the pages that this contestant would take if they had every turn of a break.
 fn pages_wanted(seat: Seat, take board: Board) -> List<Text> {
