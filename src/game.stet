@@ -1,6 +1,7 @@
 // Plays a show at the terminal, a line at a time.
 import io
 import ./board { Guesses }
+import ./breaks
 import ./commands { Command }
 import ./guide { Creature, Guide, Trait }
 import ./narration
@@ -128,6 +129,10 @@ fn take_turn(edit show: Show, edit input: io.Reader) {
 }
 
 fn ask_page(show: Show, edit input: io.Reader, suggestion: Page) -> Page {
+  claim if succeeds {
+    result == suggestion or breaks.is_open(show.study_break(), show.board.deal, result)
+  }
+
   say(screens.pages(show.board.deal, Trait.all))
   say(narration.creatures_left(show.board))
   prompt = "Study which page? Type a trait and a chapter, or press Enter for "

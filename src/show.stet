@@ -32,12 +32,13 @@ pub type Show {
   claim every method except [start_next_round] { @mystery == old @mystery and @rng == old @rng }
   // Pages change only by a turn in a break, which only comes before a round's first clue.
   claim every method except [study] { @board.deal == old @board.deal }
-  claim every method { @first_deal == old @first_deal }
-  claim @has_breaks or @board.deal == @first_deal
   claim if @board.phase is :studying(_) { @has_breaks and @board.events.is_empty() }
   claim every method except [start_next_round, study] {
     if @board.phase is :studying(_) { @board.phase == old @board.phase }
   }
+  // The first pages are remembered, and without breaks they last the whole show.
+  claim every method { @first_deal == old @first_deal }
+  claim @has_breaks or @board.deal == @first_deal
 
 spec fn is_true(event: Event, guide: Guide, mystery: Creature) -> Bool {
   match event {
@@ -98,6 +99,7 @@ pub fn Show.view(self, seat: Seat) -> View {
 pub fn Show.view_from_first_pages(self, seat: Seat) -> View {
   claim result.notes == Notes.study(@guide, @first_deal, seat)
   claim result.seat == seat and result.board == Board { ..@board, deal: @first_deal }
+  claim result.is_suspect(@mystery)
 
   board = Board { ..@board, deal: @first_deal }
   View { seat, notes: Notes.study(@guide, board.deal, seat), board }
@@ -243,18 +245,15 @@ pub fn Show.start_next_round(edit self) {
 
 // Returns the break that's under way.
 pub fn Show.study_break(self) -> StudyBreak {
-  require @board.phase is :studying(_)
-
-  :studying(study_break) = @board.phase else panic("there's no break")
+  :studying(study_break) = @board.phase else panic("no break is under way")
   study_break
 }
 
 // Takes the present turn of a break. The page is none just when there's none left to take.
 pub fn Show.study(edit self, page: Page?) {
-  require @board.phase is :studying(_)
-  require match page {
-    some(chosen) => @study_break().open_pages(@board.deal).has(chosen)
-    none => @study_break().open_pages(@board.deal).is_empty()
+  proved require @board.phase is :studying(study_break) and match page {
+    some(chosen) => breaks.is_open(study_break, @board.deal, chosen)
+    none => every other: Page { not breaks.is_open(study_break, @board.deal, other) }
   }
 
   spec before = (old self).study_break()
@@ -265,8 +264,6 @@ pub fn Show.study(edit self, page: Page?) {
       == ((old @board.deal).holds(seat, chapter, trait)
         or (seat == before.turns[0] and page == Page { trait, chapter }))
   }
-
-  claim if page is some(chosen) { breaks.is_open(before, old @board.deal, chosen) }
 
   // The turn is used up, and its page is remembered until the break is over.
   claim match @board.phase {
@@ -281,16 +278,15 @@ pub fn Show.study(edit self, page: Page?) {
 
   claim @board == Board { ..old @board, deal: @board.deal, phase: @board.phase }
 
-  StudyBreak { turns, taken } = @study_break()
-  var all_taken = taken
+  var study_break = @study_break()
   if page is some(chosen) {
-    @board.deal.add(turns[0], chosen)
-    all_taken.push(TakenPage { seat: turns[0], page: chosen })
+    @board.deal.add(study_break.student(), chosen)
+    study_break.taken.push(TakenPage { seat: study_break.student(), page: chosen })
   }
 
-  @board.phase = if turns.size == 1 {
+  @board.phase = if study_break.turns.size == 1 {
     :picking
   } else {
-    :studying(StudyBreak { turns: turns[1..], taken: all_taken })
+    :studying(StudyBreak { ..study_break, turns: study_break.turns[1..] })
   }
 }
