@@ -7,6 +7,7 @@ You take turns picking which trait of a mystery creature the host reveals, and a
     stet build
     tmp/main             # a new show
     tmp/main --seed 7    # the same show every time
+    tmp/main --study     # a show with study breaks between the rounds
 
 ## How to play
 The guide has 15 creatures with six traits each. A page gives one trait for one chapter of five
@@ -37,6 +38,22 @@ answers. The order rotates with the pick, and whoever picked the clue comes last
 After each round, a recap shows when each contestant could have known, or which clues they still
 needed, and what a rival was thinking when they gambled. The best score after six rounds wins.
 
+## Study breaks
+With `--study`, there's a break after every round but the last, in which everyone but the round's
+winner takes one more page. The lowest score goes first, and equal scores go around the table from
+the next round's opener. If one of those studying is alone in last place, they take a second page
+after the others.
+
+You may take any page that you don't hold, unless it has been taken in this break. Type a trait and
+then a chapter, such as `coat marsh` or `c m`, or press Enter for the page that the prompt names.
+Everyone is told who took which page, but not what's on it, and it counts for the rest of the show.
+
+The rivals study the trait on which the contestant before them holds most pages, since they buzz
+first on that contestant's clues. The prompt suggests your page by the same rule. The recap says if
+someone who could have known would still have been in doubt with their first nine pages.
+
+A seed gives the same guide, first pages, openers and mystery creatures with `--study` as without.
+
 ## What's proved
 The proofs are about the game's state and decisions, in every round of every show. They stop where
 those are turned into text, and say nothing of a call that panics or never returns. They also take
@@ -45,7 +62,8 @@ it that one show is carried from the first clue to the last, and never restarted
 - Every clue is true of the mystery creature, and an answer is called right exactly when it is. It's
   the same creature that the host gives as the answer afterward.
 - All six clues together fit just one creature in the guide.
-- Nobody's pages ever cross off the mystery creature, and the odds list exactly the suspects.
+- Nobody's pages ever cross off the mystery creature, however many they've gained, and the odds list
+  exactly the suspects.
 - The rivals don't cheat:
   - Every pick or buzz that the host takes from a rival is the one that the rival works out from
     their own view at that moment. Their code can use no input, clock or randomness.
@@ -63,20 +81,33 @@ it that one show is carried from the first clue to the last, and never restarted
   fitted that contestant's pages and the public events. If it finds none, there was none.
 - The clues that it finds someone still needed are unplayed ones that would have made them sure, and
   no fewer would. If it finds none, no set of them would have been enough.
+- Study breaks:
+  - Pages change only by a turn in a break, which comes between two rounds of a show that has
+    breaks. A turn adds at most one page, for the contestant whose turn it is, and takes none away.
+  - The round's winner has no turn. Anyone else has one, or two if alone in last place, in the order
+    given above.
+  - The page is never one that the contestant holds, or that has been taken in this break. A turn is
+    lost only if there's no other.
+  - Studying doesn't change the guide, the scores or the mystery creature.
+  - A rival's page is the best open one by the rivals' rule, worked out from the public board alone.
+  - A break reads the guide's pages only through your own view, which holds your pages and no others.
 
 ## What's only tested
-- That what's printed is what was proved. test/play.py plays 102 whole shows, and works out every
-  round afresh from the guide and the table of pages: the clues, order, prizes and scores, your
-  notes and suspects, and each row and sentence of the recap.
+- That what's printed is what was proved. test/play.py plays over 200 whole shows, 62 of them with
+  breaks, and works out every round afresh from the guide and the table of pages: the clues, order,
+  prizes and scores, your notes and suspects, each row and sentence of the recap, and every word of
+  each break. That includes the recap's count of suspects without the breaks.
 - That the recap prints the two figures that a gambling rival went by. src/main.tests compares whole
   shows with a rehearsal that records each rival's thinking at the time.
-- Reading your commands, playing the pick or the buzz that you typed, and carrying one show through
-  its six rounds.
-- Three short lookups that the claims share with the code: who is out, how many clues have been
-  given, and who holds the page on a creature's trait.
-- That a seed keeps giving the same show. test/play.py pins the clues, buzzes and scores of 42. No
-  other rule depends on that pin.
-- Dealing everyone an equal share of the pages.
+- Reading your commands, playing the pick, the buzz or the page that you typed, and carrying one
+  show through its six rounds, with breaks if you asked for them.
+- Five short lookups that the claims share with the code: who is out, how many clues have been
+  given, who holds a page, how many pages they hold on a trait, and how many creatures a chapter has
+  left.
+- That a seed keeps giving the same show without `--study`. test/play.py pins the clues, buzzes and
+  scores of 42. No other rule depends on that pin.
+- That `--study` leaves a seed's guide, first pages, openers and mystery creatures as they are.
+- Dealing everyone an equal share of the first pages.
 - The odds. They're estimates that are right on average, but they overlook that no two creatures are
   alike, so once in a while they give a chance to a suspect that you could have reasoned away.
 - The rivals' judgment: they buzz when sure, name their likeliest suspect, gamble more when others
