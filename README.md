@@ -90,7 +90,7 @@ it that one show is carried from the first clue to the last, and never restarted
     lost only if there's no other.
   - Studying doesn't change the guide, the scores or the mystery creature.
   - A rival's page is the best open one by the rivals' rule, worked out from the public board alone.
-  - A break reads the guide's pages only through your own view, which holds your pages and no others.
+  - A break reads the guide's pages only through your own view, which holds just your pages.
 
 ## What's only tested
 - That what's printed is what was proved. test/play.py plays over 200 whole shows, 62 of them with

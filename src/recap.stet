@@ -72,7 +72,8 @@ fn when_known(show: Show, view: View) -> List<Text> {
 fn without_breaks(show: Show, seat: Seat, moment: Size) -> Text? {
   suspects = hindsight.rewind(show.view_from_first_pages(seat), moment).suspects()
   if suspects.size == 1 { return none }
-  "Without the study breaks, {narration.mention(seat)} would still have had {suspects.size} suspects."
+  who = narration.mention(seat)
+  "Without the study breaks, {who} would still have had {suspects.size} suspects."
 }
 
 fn what_was_missing(show: Show, view: View) -> Text {
