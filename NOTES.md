@@ -1,7 +1,12 @@
 # Notes
 
 ## Open questions
-None.
+1. What should happen if a guest has the same six traits as one of the seed's creatures 1 to 14?
+   That's about 1 seed in 50, and playing it would break rule 2. For now the guest is refused, since
+   the only other ways out are to change the guest or the rest of the seed's guide.
+2. What should happen if typing a guest's name couldn't buzz on it? For now the guest is refused if
+   its name, in either case, is that of one of creatures 1 to 14, or is `wait`, `pass`, `notes`,
+   `pages`, `help` or `quit`.
 
 ## Rules that must always hold
 1. The host never lies: every clue is true of the mystery creature.
@@ -22,6 +27,10 @@ None.
 12. A break never shows what's on a page that I don't hold, and the rivals choose pages by public
     facts alone.
 13. Studying never crosses off the mystery creature, and never changes which creature it is.
+14. In a show with a guest, creature 15 has exactly the name and the traits that I gave.
+15. A seed gives the same creatures 1 to 14, first pages, openers and numbers of the mystery
+    creatures with `--guest` as without.
+16. Without `--guest`, every show is word for word as it was before there were guests.
 
 ## Other rules that a player would notice
 - A page gives one trait for the creatures of one chapter.
@@ -74,3 +83,12 @@ With `--study`:
 - A new page counts at once and everywhere, for the rivals' picks and buzzes too.
 - Where someone could have known, the recap adds how many suspects their first nine pages would have
   left at that moment, if that's more than one.
+
+With `--guest`:
+- The welcome names the guest in a paragraph before the rules. `help` doesn't repeat it.
+- A guest may have the name or the traits of the creature that it replaces.
+- A refusal names only the first thing that's wrong. It doesn't say which creature has the guest's
+  traits, since that would give away part of the guide.
+- A word that starts both a name and a trait, such as `tai` with a Tailspin, is the creature when
+  you're asked to buzz, and the trait when you're asked to pick.
+- A command stays a command even if it starts a name, so `pass` doesn't buzz on a Passerine.
