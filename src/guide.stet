@@ -42,7 +42,10 @@ pub fn Chapter.creatures(self) -> List<Creature> {
 }
 
 // A creature's value for each trait.
-type Profile = [Value; trait_count]
+pub type Profile = [Value; trait_count]
+
+// A creature that the player invented.
+pub data Guest { name: Text, profile: Profile }
 
 pub type Guide { pub readonly names: List<Text>, profiles: List<Profile> }
   claim @profiles.size == creature_count

@@ -1,0 +1,34 @@
+// Makes sense of the creature that the player gave with --guest.
+import ./guide { Guest, Profile, Trait, Value, trait_count }
+
+pub type Mistake = wrong_count | bad_name | bad_word(Trait)
+
+pub Mistake is Shown {
+  fn text(self) -> LogLine {
+    match self {
+      :wrong_count => "expected a name and six words, as in NAME,COAT,DIET,VOICE,TAIL,LAIR,GAIT"
+      :bad_name => "the name has to be 3 to 10 letters from A to Z"
+      :bad_word(trait) =>
+        "the {trait.title} has to be {trait.word(0)}, {trait.word(1)} or {trait.word(2)}"
+    }
+  }
+}
+
+// Reads a guest such as "Wuzzle,moss,fog,gong,fan,boots,rolling".
+pub fn parse(text: Str) -> Guest {
+  parts = text.split(',').list()
+  if parts.size != 1 + trait_count { fail Mistake.wrong_count }
+
+  name = parts[0]
+  if not (3 <= name.size <= 10 and name.bytes.all(byte => byte.is_letter())) {
+    fail Mistake.bad_name
+  }
+
+  var profile: Profile = [0; trait_count]
+  for at, trait in Trait.all { profile[at] = parse_value(trait, parts[1 + at]) }
+  Guest { name, profile }
+}
+
+fn parse_value(trait: Trait, word: Str) -> Value {
+  trait.words.find(word.lower_ascii()) else fail Mistake.bad_word(trait)
+}

@@ -1,0 +1,31 @@
+const words = "moss,fog,gong,fan,boots,rolling"
+
+expect parse("Wuzzle,{words}") == Guest { name: "Wuzzle", profile: [2, 2, 1, 1, 0, 2] }
+
+test "any six traits can be given, in either case" (profile: Profile) {
+  typed = Trait.all.map(trait => trait.word(profile[Int(trait)])).join(",")
+  expect parse("Ace,{typed}").profile == profile
+  expect parse("Ace,{typed.upper_ascii()}").profile == profile
+}
+
+test "a name is kept as it was typed" {
+  name = each("Ace", "McSquiggle", "zzz", "AZAZAZAZAZ", "Juno")
+  expect parse("{name},{words}").name == name
+}
+
+test "a name is 3 to 10 letters from A to Z" {
+  name = each("", "Al", "McSquiggles", "R2D2", "Zoë", "Wuz zle", " Ace", "Ace\n", "A_e", "A@e")
+  expect parse("{name},{words}") fails :bad_name
+}
+
+test "there have to be just six words after the name" {
+  text = each("", "Wuzzle", "{words}", "Wuzzle,{words},", "Wuzzle,{words},fur", "Wuzzle {words}")
+  expect parse(text) fails :wrong_count
+}
+
+test "a word has to be whole, and one of its own trait's" {
+  word = each("", "gon", "gongs", " gong", "gong ", "fan", "1")
+  expect parse("Wuzzle,moss,fog,{word},fan,boots,rolling") fails :bad_word(:voice)
+}
+
+expect parse("Wuzzle,fog,moss,gong,fan,boots,rolling") fails :bad_word(:coat)
