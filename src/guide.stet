@@ -47,6 +47,12 @@ pub type Profile = [Value; trait_count]
 // A creature that the player invented.
 pub data Guest { name: Text, profile: Profile }
 
+// A guest is the last creature in the guide.
+pub const guest_creature = creature_count - 1
+
+// Why a guest couldn't be told from another creature in the guide.
+pub type Clash = same_traits | same_name
+
 pub type Guide { pub readonly names: List<Text>, profiles: List<Profile> }
   claim @profiles.size == creature_count
   // No two creatures are alike in every trait.
@@ -63,6 +69,17 @@ pub fn Guide.generate(edit rng: random.Rng) -> Guide {
   }
 
   Guide { names: invent_names(edit rng), profiles }
+}
+
+// Puts the guest in place of the last creature, which is the only one that it may be like.
+pub fn Guide.admit(edit self, guest: Guest) {
+  if @profiles[..guest_creature].has(guest.profile) { fail Clash.same_traits }
+  if @names[..guest_creature].any(name => name.equals_no_case_ascii(guest.name)) {
+    fail Clash.same_name
+  }
+
+  @names[guest_creature] = guest.name
+  @profiles[guest_creature] = guest.profile
 }
 
 pub fn Guide.value(self, creature: Creature, trait: Trait) -> Value {

@@ -21,6 +21,35 @@ test "the seed decides the guide" {
   expect guide_for(1).names != guide_for(2).names
 }
 
+test "a guest replaces creature 15, unless it's the double of another" (
+  seed: Int,
+  profile: Profile,
+) {
+  before = guide_for(seed)
+  var guide = guide_for(seed)
+  guest = Guest { name: "Ace", profile }
+  if before.profiles.find(profile) is some(0..=13) {
+    expect guide.admit(guest) fails :same_traits
+  } else {
+    guide.admit(guest)
+    expect guide.names == before.names[..14] + ["Ace"]
+    expect guide.profiles == before.profiles[..14] + [profile]
+  }
+}
+
+test "a guest can have the traits or the name of no creature but the one it replaces" (seed: Int) {
+  before = guide_for(seed)
+  var guide = guide_for(seed)
+  last = Guest { name: before.names[14], profile: before.profiles[14] }
+  for other in 0..14 {
+    expect guide.admit(Guest { ..last, profile: before.profiles[other] }) fails :same_traits
+    expect guide.admit(Guest { ..last, name: before.names[other].upper_ascii() }) fails :same_name
+  }
+
+  guide.admit(last)
+  expect guide == before
+}
+
 expect Trait.diet.phrase(2) == "feeds on fog"
 
 expect [0, 4, 5, 14].map(creature => chapter_of(creature).title)

@@ -2,7 +2,7 @@
 import random
 import ./board { Board, Buzz, Clue, Event, Guesses, Phase, penalty }
 import ./breaks { StudyBreak, TakenPage }
-import ./guide { Chapter, Creature, Guide, Trait, creature_count }
+import ./guide { Chapter, Creature, Guest, Guide, Trait, creature_count }
 import ./pages { Deal, Notes, Page }
 import ./seats { Seat }
 import ./view { View }
@@ -57,13 +57,21 @@ spec fn next_still_in(board: Board) -> Seat {
   if not board.is_out(next.next()) { next.next() } else { board.picker }
 }
 
-pub fn Show.new(seed: Int, has_breaks: Bool = false) -> Show {
-  claim result.has_breaks == has_breaks and result.first_deal == result.board.deal
-  claim result.board
-    == Board { deal: result.board.deal, opener: result.board.opener, picker: result.board.opener }
+pub fn Show.new(seed: Int, has_breaks: Bool = false, guest: Guest? = none) -> Show {
+  claim if guest is none { succeeds }
+  claim if succeeds {
+    result.has_breaks == has_breaks and result.first_deal == result.board.deal
+  }
 
+  claim if succeeds {
+    result.board
+      == Board { deal: result.board.deal, opener: result.board.opener, picker: result.board.opener }
+  }
+
+  // The creature that a guest replaces is still drawn, so that all the later draws are the same.
   var rng = random.new(seed)
-  guide = Guide.generate(edit rng)
+  var guide = Guide.generate(edit rng)
+  if guest is some(given) { guide.admit(given) }
   deal = Deal.shuffle(edit rng)
   opener = Seat.all[rng.below(Seat.all.size)]
   mystery = choose_mystery([], edit rng)

@@ -180,3 +180,22 @@ test "a turn is lost if the only page that someone lacks has been taken in this 
   expect show.study_break().student() == :you
   expect show.study_break().refusal(show.board.deal, last) == :held_already
 }
+
+test "a guest changes neither the first pages, the openers nor the mysteries" (
+  seed: Int,
+  has_breaks: Bool,
+  guest: Guest,
+) {
+  var plain = Show.new(seed)
+  var hosted = Show.new(seed, has_breaks, guest) catch guide.Clash(_) { return }
+  expect hosted.board == plain.board
+  loop {
+    expect hosted.mystery == plain.mystery and hosted.board.picker == plain.board.picker
+    if not plain.has_rounds_left() { break }
+    plain.finish_round([])
+    plain.start_next_round()
+    hosted.finish_round([])
+    hosted.start_next_round()
+    hosted.finish_break(RoundPlan { buzzes: [], winner: none, choices: [0; 4] })
+  }
+}
