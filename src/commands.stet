@@ -6,6 +6,7 @@ pub type Command =
   | wait
   | pick(Trait)
   | buzz(Creature)
+  | ambiguous_buzz  // the start of two names, which takes a guest
   | study(Page)
   | notes
   | pages
@@ -16,7 +17,8 @@ pub type Command =
 // A shorter start of a name could be a slip, such as "n" for no, and a buzz can't be taken back.
 const shortest_name = 3
 
-pub fn parse(line: Str, names: [Text]) -> Command {
+// A guest's name may start as a trait does. Such a word is a buzz only if the buzzers are open.
+pub fn parse(line: Str, names: [Text], is_buzzing: Bool = false) -> Command {
   lower = line.lower_ascii()
   match lower.words().list() {
     [] | ["wait"] | ["pass"] => :wait
@@ -26,6 +28,7 @@ pub fn parse(line: Str, names: [Text]) -> Command {
     ["quit"] => :quit
     ["pick", word] => parse_pick(word) else :unknown
     ["buzz", word] => parse_buzz(word, names) else :unknown
+    [word] if is_buzzing => parse_buzz(word, names) else parse_pick(word) else :unknown
     [word] => parse_pick(word) else parse_buzz(word, names) else :unknown
     [trait, chapter] => parse_study(trait, chapter) else :unknown
     else => :unknown
@@ -49,5 +52,10 @@ fn parse_buzz(word: Str, names: [Text]) -> Command? {
   }
 
   if word.size < shortest_name { return none }
-  :buzz(try names.find_where(name => name.lower_ascii().starts_with(word)))
+
+  // A whole name comes first, or a guest called Kip couldn't be named beside a Kipkin.
+  lower_names = names.map(name => name.lower_ascii())
+  if lower_names.find(word) is some(creature) { return :buzz(creature) }
+  if lower_names.count(name => name.starts_with(word)) > 1 { return :ambiguous_buzz }
+  :buzz(try lower_names.find_where(name => name.starts_with(word)))
 }

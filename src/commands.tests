@@ -39,6 +39,37 @@ test "the start of a name either buzzes on that creature or costs nothing" (seed
   }
 }
 
+test "a whole name buzzes on its creature, and the start of two names on neither" {
+  expect parse("DRI", names + ["Dri"]) == :buzz(3) and parse("drib", names + ["Dri"]) == :buzz(1)
+
+  with_guest = names + ["Driboxen"]
+  expect parse("dribox", with_guest) == :buzz(1) and parse("driboxe", with_guest) == :buzz(3)
+  expect parse(each("dri", "dribo", "buzz dri"), with_guest) == :ambiguous_buzz
+}
+
+test "the start of both a name and a trait is a buzz just when the buzzers are open" {
+  with_guest = names + [each("Tail", "Tailspin")]
+  word = each("tai", "Tail")
+  expect parse(word, with_guest, is_buzzing: true) == :buzz(3)
+  expect parse(word, with_guest, is_buzzing: false) == :pick(:tail)
+  expect parse(each("ta", "pick tail"), with_guest, is_buzzing: true) == :pick(:tail)
+}
+
+test "a command is still a command if it starts a name" {
+  expect parse("pass", ["Passerine"], is_buzzing: true) == :wait
+  expect parse(each("pas", "passe", "buzz pass"), ["Passerine"], is_buzzing: true) == :buzz(0)
+}
+
+test "without a guest, a word means the same whether or not the buzzers are open" (seed: Int) {
+  invented = Show.new(seed).guide.names
+  for whole in invented + Trait.all.map(trait => copy trait.title) {
+    for size in 1..=whole.size {
+      word = whole.first_bytes(size)
+      expect parse(word, invented, is_buzzing: true) == parse(word, invented)
+    }
+  }
+}
+
 test "a page is any start of a trait and then of a chapter, in either case" {
   trait = each(Trait.all)
   chapter = each(Chapter.all)

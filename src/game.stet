@@ -160,7 +160,7 @@ fn ask_pick(show: Show, edit input: io.Reader) -> Trait {
     match ask(show, edit input, "Your pick: {choices}?") {
       :pick(trait) if hidden.has(trait) => return trait
       :pick(trait) => say("{trait.title} has been revealed already.")
-      :buzz(_) => say("The buzzers are off until the next clue.")
+      :buzz(_) | :ambiguous_buzz => say("The buzzers are off until the next clue.")
       else => say("Type a trait, or help.")
     }
   }
@@ -172,6 +172,7 @@ fn ask_guess(show: Show, edit input: io.Reader) -> Creature? {
     match ask(show, edit input, "Buzz? Type a creature's number or name, or press Enter to wait.") {
       :wait => return none
       :buzz(creature) => return creature
+      :ambiguous_buzz => say("Two names start that way. Type more letters, or a number.")
       :pick(_) => say("It isn't time to pick a clue.")
       else => say("That isn't a creature in the guide. Type help for the commands.")
     }
@@ -184,10 +185,11 @@ fn pause(show: Show, edit input: io.Reader, prompt: Str) {
 
 // Deals with the commands that work at any prompt, and returns the first other one.
 fn ask(show: Show, edit input: io.Reader, prompt: Str) -> Command {
+  is_buzzing = show.board.phase is :buzzing
   loop {
     say(prompt)
     line = input.read_line() else fail PlayerLeft {}
-    match commands.parse(line.utf8_lossy(), show.guide.names) {
+    match commands.parse(line.utf8_lossy(), show.guide.names, is_buzzing) {
       :notes => show_notes(show)
       :pages => say(screens.pages(show.board.deal, Trait.all))
       :help => say(narration.help(show.has_breaks))

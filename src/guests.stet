@@ -1,13 +1,15 @@
 // Makes sense of the creature that the player gave with --guest.
+import ./commands
 import ./guide { Guest, Profile, Trait, Value, trait_count }
 
-pub type Mistake = wrong_count | bad_name | bad_word(Trait)
+pub type Mistake = wrong_count | bad_name | name_is_command | bad_word(Trait)
 
 pub Mistake is Shown {
   fn text(self) -> LogLine {
     match self {
       :wrong_count => "expected a name and six words, as in NAME,COAT,DIET,VOICE,TAIL,LAIR,GAIT"
       :bad_name => "the name has to be 3 to 10 letters from A to Z"
+      :name_is_command => "the name is one of the game's commands, so you couldn't buzz with it"
       :bad_word(trait) =>
         "the {trait.title} has to be {trait.word(0)}, {trait.word(1)} or {trait.word(2)}"
     }
@@ -23,6 +25,8 @@ pub fn parse(text: Str) -> Guest {
   if not (3 <= name.size <= 10 and name.bytes.all(byte => byte.is_letter())) {
     fail Mistake.bad_name
   }
+
+  if commands.parse(name, [name], is_buzzing: true) is not :buzz(_) { fail Mistake.name_is_command }
 
   var profile: Profile = [0; trait_count]
   for at, trait in Trait.all { profile[at] = parse_value(trait, parts[1 + at]) }

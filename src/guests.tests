@@ -9,13 +9,18 @@ test "any six traits can be given, in either case" (profile: Profile) {
 }
 
 test "a name is kept as it was typed" {
-  name = each("Ace", "McSquiggle", "zzz", "AZAZAZAZAZ", "Juno")
+  name = each("Ace", "McSquiggle", "zzz", "AZAZAZAZAZ", "Juno", "Buzz", "Pick", "Tail", "Quitter")
   expect parse("{name},{words}").name == name
 }
 
 test "a name is 3 to 10 letters from A to Z" {
   name = each("", "Al", "McSquiggles", "R2D2", "Zoë", "Wuz zle", " Ace", "Ace\n", "A_e", "A@e")
   expect parse("{name},{words}") fails :bad_name
+}
+
+test "a name can't be a command that works at the buzzer" {
+  name = each("Wait", "pass", "Notes", "Pages", "HELP", "Quit")
+  expect parse("{name},{words}") fails :name_is_command
 }
 
 test "there have to be just six words after the name" {
