@@ -3,7 +3,7 @@ import io
 import ./board { Guesses }
 import ./breaks
 import ./commands { Command }
-import ./guide { Creature, Guide, Trait }
+import ./guide { Creature, Guest, Guide, Trait }
 import ./narration
 import ./pages { Page }
 import ./recap
@@ -14,9 +14,11 @@ import ./show { Show }
 // The player typed quit, or their input ended.
 type PlayerLeft {}
 
-pub fn play(seed: Int, has_breaks: Bool) {
-  var show = Show.new(seed, has_breaks), input = io.stdin()
-  play_show(edit show, edit input, seed) catch PlayerLeft(_) {
+pub fn play(seed: Int, has_breaks: Bool, guest: Guest?) {
+  var show = Show.new(seed, has_breaks, guest), input = io.stdin()
+  Console.print(narration.welcome(seed))
+  if guest is some(given) { say(narration.introduction(given)) }
+  play_show(edit show, edit input) catch PlayerLeft(_) {
     say("You leave the studio. Scores: {screens.scores(show.board)}.")
   }
 }
@@ -24,8 +26,7 @@ pub fn play(seed: Int, has_breaks: Bool) {
 // Prints a paragraph, with a blank line above it.
 fn say(text: Str) { Console.print("\n{text}") }
 
-fn play_show(edit show: Show, edit input: io.Reader, seed: Int) {
-  Console.print(narration.welcome(seed))
+fn play_show(edit show: Show, edit input: io.Reader) {
   say(narration.help(show.has_breaks))
   loop {
     pause(show, edit input, "Press Enter for round {show.board.round_number()}.")

@@ -53,6 +53,15 @@ pub const guest_creature = creature_count - 1
 // Why a guest couldn't be told from another creature in the guide.
 pub type Clash = same_traits | same_name
 
+pub Clash is Shown {
+  fn text(self) -> LogLine {
+    match self {
+      :same_traits => "this seed has another creature with the same six traits"
+      :same_name => "this seed has another creature with the same name"
+    }
+  }
+}
+
 pub type Guide { pub readonly names: List<Text>, profiles: List<Profile> }
   claim @profiles.size == creature_count
   // No two creatures are alike in every trait.

@@ -1,6 +1,8 @@
 import cli
 import io
 import ./game
+import ./guide { Clash, Guest }
+import ./guests
 import ./rivals
 import ./seats { Seat }
 import ./show { Show }
@@ -29,15 +31,29 @@ claim before Show.study(show, page) {
 data Options {
   seed: Int?,   // replay the show with this number
   study: Bool,  // between rounds, all but the round's winner study more pages
+  // make creature 15 your own: a name of 3 to 10 letters, then its Coat, Diet, Voice, Tail, Lair
+  // and Gait, as in Wuzzle,moss,fog,gong,fan,boots,rolling
+  guest: Text?,
 }
 
-Options is cli.Cli { seed as "--seed NUMBER" }
+Options is cli.Cli { seed as "--seed NUMBER", guest as "--guest GUEST" }
 
 fn main() -> u8 {
   options = cli.read<Options>("buzzer") catch e { return cli.report(e) }
-  game.play(options.seed else Random.below(1_000_000), has_breaks: options.study) catch e {
-    return io.report(1, "buzzer: {e}")
+  run(options) catch e {
+    return match e {
+      guests.Mistake(mistake) => refuse_guest("{mistake}")
+      Clash(clash) => refuse_guest("{clash}")
+      io.Error(reason) => io.report(1, "buzzer: {reason}")
+    }
   }
 
   0
 }
+
+fn run(options: Options) {
+  guest = options.guest.map(text => guests.parse(text))
+  game.play(options.seed else Random.below(1_000_000), has_breaks: options.study, guest: guest)
+}
+
+fn refuse_guest(reason: LogLine) -> u8 { cli.report(cli.invalid("buzzer", "--guest: {reason}")) }

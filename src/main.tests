@@ -3,7 +3,7 @@
 import codec
 import random
 import sha256
-import server/scenarios { becomes_true, run_command, start_command }
+import server/scenarios { CommandResult, becomes_true, run_command, start_command }
 import ./board { Guesses }
 import ./guide { creature_count }
 import ./narration
@@ -231,6 +231,97 @@ test "the owner's cases for study breaks are printed word for word" with scenari
 
   output = transcript(typed.split('/').map(line => copy line), seed, has_breaks)
   expect codec.hex(sha256.sha256(output)).starts_with(digest)
+}
+
+// Runs the program on these lines, each of which ends with a slash.
+fn run_with(options: Str, typed: Str = "") -> CommandResult {
+  var result = CommandResult {}
+  scenarios.run(main, autostart: false, () => {
+    result = run_command(options, input: typed.replace("/", "\n"))
+  })
+
+  result
+}
+
+// As above, each ends with the start of the SHA-256 of all that the owner's case prints.
+test "the owner's cases for a guest are printed word for word" with scenarios {
+  (options, typed, digest) = each(
+    (
+      "--seed 19 --guest Wuzzle,moss,fog,gong,fan,boots,rolling",
+      "//diet/wuz/quit/",
+      "a04e330aadaf",
+    ),
+    (
+      "--seed 38 --guest Ace,fur,embers,kettle,fork,wells,hopping",
+      "//tail///quit/",
+      "5424485b7bee",
+    ),
+    ("--seed 1 --guest Wuzzle,moss,fog,gong,fan,boots,rolling", "/WUZZLE/quit/", "94406d7e3d1f"),
+    (
+      "--seed 50 --study --guest Toffle,scales,moths,goose,spring,clocks,gliding",
+      "//tail////gait//6/coat peaks/voice peaks//tail///15/quit/",
+      "b09d8f5ecff0",
+    ),
+    (
+      "--seed 10 --guest McSquiggle,FUR,Fog,goose,Spring,WELLS,gliding",
+      "//tail////gait/4//tail//////tail/1///tail///2//tail////gait/mcs////tail/8/",
+      "a2b560f98942",
+    ),
+  )
+
+  result = run_with(options, typed)
+  expect result.exit_code == 0 and result.stderr == ""
+  expect codec.hex(sha256.sha256(result.stdout)).starts_with(digest)
+}
+
+test "a guest is introduced once, and is then a creature like any other" with scenarios {
+  output =
+    run_with("--seed 19 --guest Wuzzle,moss,fog,gong,fan,boots,rolling", "help///diet/wuz/").stdout
+  expect output.contains(
+    "guide.\n\nTonight's guest is the Wuzzle, number 15 in the guide.\n\nEach "
+  )
+  expect output.count("guest") == 1
+  expect output.contains("  15  Wuzzle      .       fog     .      fan     .     rolling\n")
+  expect output.contains("You say \"Wuzzle!\"\nRight! You win 9 points.\n")
+}
+
+test "a guest that can't be used is refused in one line, before the show starts" with scenarios {
+  (guest, reason) = each(
+    (
+      "Wuzzle,moss,fog,gong,fan,boots",
+      "expected a name and six words, as in NAME,COAT,DIET,VOICE,TAIL,LAIR,GAIT",
+    ),
+    ("Wuzzle,fog,moss,gong,fan,boots,rolling", "the Coat has to be fur, scales or moss"),
+    ("R2D2,moss,fog,gong,fan,boots,rolling", "the name has to be 3 to 10 letters from A to Z"),
+    (
+      "Quit,moss,fog,gong,fan,boots,rolling",
+      "the name is one of the game's commands, so you couldn't buzz with it",
+    ),
+    ("kipkin,moss,fog,gong,fan,boots,rolling", "this seed has another creature with the same name"),
+    (
+      "Wuzzle,scales,fog,goose,spring,clocks,hopping",
+      "this seed has another creature with the same six traits",
+    ),
+  )
+
+  expect run_with("--seed 7 --guest {guest}")
+    == CommandResult { exit_code: 2, stderr: "buzzer: --guest: {reason} (see --help)\n" }
+}
+
+test "the start of two names costs nothing" with scenarios {
+  output = run_with(
+    "--seed 7 --guest Kipper,moss,fog,gong,fan,boots,rolling",
+    "/kip/voice/kip/kipk/",
+  ).stdout
+  expect output.contains("The buzzers are off")
+  expect output.count("Two names start that way. Type more letters, or a number.\n") == 1
+  expect output.ends_with("Scores: You 10, Juno 0, Otto 0.\n")
+}
+
+test "you can pick a trait, and then buzz on a guest of the same name" with scenarios {
+  output =
+    run_with("--seed 7 --guest Voice,moss,fog,gong,fan,boots,rolling", "/voice/voice/").stdout
+  expect output.contains("You pick Voice: ") and output.contains("You say \"Voice!\"")
 }
 
 // Adds up what the host said that this contestant won and lost.

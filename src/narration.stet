@@ -1,6 +1,6 @@
 // The sentences that the player reads.
 import ./board { Board, Buzz, Clue, Guesses, first_prize, penalty }
-import ./guide { Chapter, Creature, Guide, Trait }
+import ./guide { Chapter, Creature, Guest, Guide, Trait, guest_creature }
 import ./pages { Page }
 import ./screens
 import ./seats { Seat }
@@ -13,6 +13,10 @@ pub fn welcome(seed: Int) -> Text {
     You face Juno, who likes a gamble, and Otto, who likes to be sure. Each of you
     has studied a different half of the field guide.
     """
+}
+
+pub fn introduction(guest: Guest) -> Text {
+  "Tonight's guest is the {guest.name}, number {guest_creature + 1} in the guide."
 }
 
 pub fn help(has_breaks: Bool) -> Text {

@@ -4,11 +4,25 @@ set -eu
 
 "$PROGRAM" --help | grep -q usage
 "$PROGRAM" --help | grep -q -- '--study .*between rounds'
+"$PROGRAM" --help | grep -q -- '--guest .*creature 15'
 
 code=0
 "$PROGRAM" --seed many 2> err || code=$?
 [ "$code" = 2 ]
 grep -q -- --seed err
+
+# However odd or long a guest is, it's refused in one line.
+words=moss,fog,gong,fan,boots,rolling
+long=$(head -c 100000 /dev/zero | tr '\0' x)
+for guest in '' "$long,$words" "Ace,$long$words" "$(printf 'A\nce'),$words" \
+  "$(printf 'Ace\377'),$words"; do
+  code=0
+  "$PROGRAM" --guest "$guest" < /dev/null > out 2> err || code=$?
+  [ "$code" = 2 ]
+  [ ! -s out ]
+  [ "$(wc -l < err)" -eq 1 ]
+  grep -q -- --guest err
+done
 
 # With no seed and no input, it starts some show and leaves politely.
 "$PROGRAM" < /dev/null | grep -q 'You leave the studio'
