@@ -53,7 +53,16 @@ fn main() -> u8 {
 
 fn run(options: Options) {
   guest = options.guest.map(text => guests.parse(text))
-  game.play(options.seed else Random.below(1_000_000), has_breaks: options.study, guest: guest)
+  game.play(options.seed else fresh_seed(guest), has_breaks: options.study, guest: guest)
+}
+
+// A guest is never refused over a seed that the player didn't choose. About 49 seeds in 50 will do.
+fn fresh_seed(guest: Guest?) -> Int {
+  loop {
+    seed = Random.below(1_000_000)
+    _ = Show.new(seed, guest: guest) catch Clash(_) { continue }
+    return seed
+  }
 }
 
 fn refuse_guest(reason: LogLine) -> u8 { cli.report(cli.invalid("buzzer", "--guest: {reason}")) }

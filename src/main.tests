@@ -308,6 +308,12 @@ test "a guest that can't be used is refused in one line, before the show starts"
     == CommandResult { exit_code: 2, stderr: "buzzer: --guest: {reason} (see --help)\n" }
 }
 
+test "a fresh seed is drawn again if the guest would clash with its guide" {
+  for seed in [7, 7, 19, 7] { Random.below.answer_next(seed) }
+  expect fresh_seed(guests.parse("Kipkin,moss,fog,gong,fan,boots,rolling")) == 19
+  expect fresh_seed(none) == 7
+}
+
 test "the start of two names costs nothing" with scenarios {
   output = run_with(
     "--seed 7 --guest Kipper,moss,fog,gong,fan,boots,rolling",
