@@ -15,6 +15,8 @@ from recaps import (SEATS, TRAITS, Miss, Round, check_recap, clue_count, does, n
                     read_pages)
 
 LOOKUPS = ["notes", "pages"]
+WORDS = ["fur scales moss", "moths embers fog", "kettle gong goose", "fork fan spring",
+         "boots wells clocks", "hopping gliding rolling"]
 ROW = re.compile(r"^  (?:Marsh|Woods|Peaks)? +\d+  (\w+) +(.*)$", re.M)
 
 # The verbs that a contestant may have: the form for you or for several, and the form for one rival.
@@ -61,9 +63,10 @@ def any_page(seed):
     return student
 
 
-def play(seed, player=steady, student=None):
+def play(seed, player=steady, student=None, guest=None):
     """Returns the transcript, with each of the player's moves after a ">" below its question."""
     options = [f"--seed={seed}"] + (["--study"] if student else [])
+    options += [f"--guest={guest}"] if guest else []
     game = subprocess.Popen([os.environ["PROGRAM"], *options], text=True,
                             stdin=subprocess.PIPE, stdout=subprocess.PIPE)
     transcript, leads = "", []
@@ -225,6 +228,37 @@ def check_show(transcript, has_breaks=False):
     return guide, first_notes, openers, [round_.answer for round_ in rounds]
 
 
+def check_guest(seed):
+    """A guest replaces creature 15, and changes nothing else that the seed decides.
+
+    Returns who won a round by naming the guest, or "refused" if it was another's double."""
+    rng = random.Random(seed)
+    plain = play(seed)
+    guide, _, openers, answers = check_show(plain)
+    *others, replaced = guide
+    other = rng.choice(others)
+    name = rng.choice(["McSquiggle", "ace", "Coati", other[:3], other[:4] + "qq", replaced])
+    invented = tuple(rng.choice(words.split()) for words in WORDS)
+    traits = rng.choice([invented] * 4 + [guide[replaced], guide[other]])
+    guest = ",".join([name, *traits])
+    del guide[replaced]
+    if traits in guide.values():
+        game = subprocess.run([os.environ["PROGRAM"], f"--seed={seed}", f"--guest={guest}"],
+                              text=True, input="", capture_output=True)
+        assert (game.returncode, game.stdout) == (2, "") and "same six traits" in game.stderr, game
+        return "refused"
+
+    student = any_page(seed) if seed % 2 else None
+    transcript = play(seed, [steady, erratic(seed), reckless][seed % 3], student, guest)
+    guide[name] = traits
+    answers = [name if answer == replaced else answer for answer in answers]
+    found = check_show(transcript, has_breaks=bool(student))
+    assert found == (guide, notes_from(read_pages(plain), guide), openers, answers), (seed, guest)
+    assert list(found[0]) == [*others, name], (seed, guest)
+    winning = re.search(rf'(\w+) says? "{name}!"\nRight!', transcript)
+    return winning and winning[1]
+
+
 def fingerprint(transcripts):
     """Sums up the clues, buzzes and scores, so that a show's number keeps meaning the same show."""
     lines = re.findall(r"^(?:Clue|BZZT|\w+ says? |Nobody|Right|Wrong|Scores|Final).*",
@@ -254,3 +288,6 @@ for words in ["You have no page left", "Juno has no page left", "Otto has no pag
               "that page already", "has taken that page", "a chapter, or help",
               "you would still", "Juno would still", "Otto would still"]:
     assert words in studied, words
+
+outcomes = {check_guest(seed) for seed in range(60)}
+assert outcomes == {*SEATS, None, "refused"}, outcomes
