@@ -18,6 +18,13 @@ pub Mistake is Shown {
 
 // Reads a guest such as "Wuzzle,moss,fog,gong,fan,boots,rolling".
 pub fn parse(text: Str) -> Guest {
+  claim if succeeds { result.name == text.split(',').list()[0] }
+  claim if succeeds {
+    every at, trait in Trait.all {
+      trait.word(result.profile[at]) == text.split(',').list()[1 + at].lower_ascii()
+    }
+  }
+
   parts = text.split(',').list()
   if parts.size != 1 + trait_count { fail Mistake.wrong_count }
 

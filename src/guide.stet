@@ -63,7 +63,7 @@ pub Clash is Shown {
 }
 
 pub type Guide { pub readonly names: List<Text>, profiles: List<Profile> }
-  claim @profiles.size == creature_count
+  claim @names.size == creature_count and @profiles.size == creature_count
   // No two creatures are alike in every trait.
   claim every a in 0..@profiles.size {
     every b in 0..a { @profiles[a] != @profiles[b] }
@@ -82,6 +82,12 @@ pub fn Guide.generate(edit rng: random.Rng) -> Guide {
 
 // Puts the guest in place of the last creature, which is the only one that it may be like.
 pub fn Guide.admit(edit self, guest: Guest) {
+  claim if succeeds { @has_guest(guest) }
+  claim agree_but_for_guest(self, old self)
+  claim fails == any other in 0..14 {
+    (old @profiles)[other] == guest.profile or (old @names)[other].equals_no_case_ascii(guest.name)
+  }
+
   if @profiles[..guest_creature].has(guest.profile) { fail Clash.same_traits }
   if @names[..guest_creature].any(name => name.equals_no_case_ascii(guest.name)) {
     fail Clash.same_name
@@ -89,6 +95,18 @@ pub fn Guide.admit(edit self, guest: Guest) {
 
   @names[guest_creature] = guest.name
   @profiles[guest_creature] = guest.profile
+}
+
+// Creature 15 has exactly this name and these traits.
+pub spec fn Guide.has_guest(self, guest: Guest) -> Bool {
+  @names[14] == guest.name and every trait: Trait { @value(14, trait) == guest.profile[Int(trait)] }
+}
+
+// Creatures 1 to 14 are the same in both.
+pub spec fn agree_but_for_guest(a: Guide, b: Guide) -> Bool {
+  every other in 0..14 {
+    a.names[other] == b.names[other] and a.profiles[other] == b.profiles[other]
+  }
 }
 
 pub fn Guide.value(self, creature: Creature, trait: Trait) -> Value {

@@ -52,6 +52,11 @@ fn main() -> u8 {
 }
 
 fn run(options: Options) {
+  // The show that's played has the guest that was given.
+  claim before game.play_show(show, _) {
+    if options.guest is some(text) { show.guide.has_guest(guests.parse(text)) }
+  }
+
   guest = options.guest.map(text => guests.parse(text))
   game.play(options.seed else fresh_seed(guest), has_breaks: options.study, guest: guest)
 }

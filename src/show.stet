@@ -2,7 +2,7 @@
 import random
 import ./board { Board, Buzz, Clue, Event, Guesses, Phase, penalty }
 import ./breaks { StudyBreak, TakenPage }
-import ./guide { Chapter, Creature, Guest, Guide, Trait, creature_count }
+import ./guide { Chapter, Creature, Guest, Guide, Trait, agree_but_for_guest, creature_count }
 import ./pages { Deal, Notes, Page }
 import ./seats { Seat }
 import ./view { View }
@@ -59,6 +59,7 @@ spec fn next_still_in(board: Board) -> Seat {
 
 pub fn Show.new(seed: Int, has_breaks: Bool = false, guest: Guest? = none) -> Show {
   claim if guest is none { succeeds }
+  claim if succeeds and guest is some(given) { result.guide.has_guest(given) }
   claim if succeeds {
     result.has_breaks == has_breaks and result.first_deal == result.board.deal
   }
@@ -82,6 +83,18 @@ pub fn Show.new(seed: Int, has_breaks: Bool = false, guest: Guest? = none) -> Sh
     first_deal: deal,
     mystery,
     rng,
+  }
+}
+
+// A show starts the same with a guest as without, down to the generator of its later mysteries.
+pub proof fn a_guest_changes_nothing_else(seed: Int, has_breaks: Bool, guest: Guest) {
+  claim if Show.new(seed, has_breaks, guest) succeeds {
+    plain = Show.new(seed, has_breaks)
+    hosted = Show.new(seed, has_breaks, guest)
+    agree_but_for_guest(hosted.guide, plain.guide)
+      and hosted.board == plain.board
+      and hosted.mystery == plain.mystery
+      and identical(hosted.rng, plain.rng)
   }
 }
 
