@@ -54,6 +54,33 @@ someone who could have known would still have been in doubt with their first nin
 
 A seed gives the same guide, first pages, openers and mystery creatures with `--study` as without.
 
+## A guest creature
+With `--guest`, a creature of your own joins the show, with or without `--study`.
+
+    tmp/main --guest Wuzzle,moss,fog,gong,fan,boots,rolling
+
+That's a name and six words, with commas between them and no spaces. The name is 3 to 10 letters
+from A to Z, and is printed as you typed it. The words give the traits in this order. Type each one
+whole, in either case.
+
+| Trait | Words |
+|-|-|
+| Coat | fur, scales, moss |
+| Diet | moths, embers, fog |
+| Voice | kettle, gong, goose |
+| Tail | fork, fan, spring |
+| Lair | boots, wells, clocks |
+| Gait | hopping, gliding, rolling |
+
+The guest replaces creature 15, in the Peaks, and the rest of the show comes from the seed as usual.
+So it's the answer just when creature 15 would have been. It's a creature like any other: your
+notes, suspects and odds go by your pages alone, and you buzz on it by number or by name. If its
+name starts like another's, type the whole name or enough to tell them apart. Less costs nothing.
+
+A guest that can't be used is refused before the show starts, with exit code 2 and the reason.
+That includes one that's named after a command, such as `Quit`, and one with the name or all six
+traits of one of the seed's creatures 1 to 14. Without `--seed`, you get a show with no such clash.
+
 ## What's proved
 The proofs are about the game's state and decisions, in every round of every show. They stop where
 those are turned into text, and say nothing of a call that panics or never returns. They also take
@@ -91,12 +118,18 @@ it that one show is carried from the first clue to the last, and never restarted
   - Studying doesn't change the guide, the scores or the mystery creature.
   - A rival's page is the best open one by the rivals' rule, worked out from the public board alone.
   - A break reads the guide's pages only through your own view, which holds just your pages.
+- A guest:
+  - All of the above holds with a guest too.
+  - Creature 15 has exactly the name and the six traits that you gave, for the whole show.
+  - Creatures 1 to 14, the first pages, the openers and the first mystery creature's number are the
+    same as without the guest.
+  - A guide turns a guest away exactly when one of creatures 1 to 14 has its name or all its traits.
 
 ## What's only tested
-- That what's printed is what was proved. test/play.py plays over 200 whole shows, 62 of them with
-  breaks, and works out every round afresh from the guide and the table of pages: the clues, order,
-  prizes and scores, your notes and suspects, each row and sentence of the recap, and every word of
-  each break. That includes the recap's count of suspects without the breaks.
+- That what's printed is what was proved. test/play.py plays over 300 whole shows, some with breaks
+  or a guest, and works out every round afresh from the guide and the table of pages: the clues,
+  order, prizes and scores, your notes and suspects, each row and sentence of the recap, and every
+  word of each break. That includes the recap's count of suspects without the breaks.
 - That the recap prints the two figures that a gambling rival went by. src/main.tests compares whole
   shows with a rehearsal that records each rival's thinking at the time.
 - Reading your commands, playing the pick, the buzz or the page that you typed, and carrying one
@@ -107,6 +140,9 @@ it that one show is carried from the first clue to the last, and never restarted
 - That a seed keeps giving the same show without `--study`. test/play.py pins the clues, buzzes and
   scores of 42. No other rule depends on that pin.
 - That `--study` leaves a seed's guide, first pages, openers and mystery creatures as they are.
+- That `--guest` leaves the numbers of the later mystery creatures as they are.
+- Which spellings of a guest are accepted, how a refusal is reported, and that a show without
+  `--seed` never clashes with its guest.
 - Dealing everyone an equal share of the first pages.
 - The odds. They're estimates that are right on average, but they overlook that no two creatures are
   alike, so once in a while they give a chance to a suspect that you could have reasoned away.
