@@ -123,7 +123,8 @@ it that one show is carried from the first clue to the last, and never restarted
   - Creature 15 has exactly the name and the six traits that you gave, for the whole show.
   - Creatures 1 to 14, the first pages, the openers and the first mystery creature's number are the
     same as without the guest.
-  - A guide turns a guest away exactly when one of creatures 1 to 14 has its name or all its traits.
+  - Once its spelling has been accepted, a guest is kept out of the guide exactly when one of
+    creatures 1 to 14 has its name or all of its traits.
 
 ## What's only tested
 - That what's printed is what was proved. test/play.py plays over 300 whole shows, some with breaks
