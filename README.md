@@ -82,49 +82,51 @@ That includes one that's named after a command, such as `Quit`, and one with the
 traits of one of the seed's creatures 1 to 14. Without `--seed`, you get a show with no such clash.
 
 ## What's proved
-The proofs are about the game's state and decisions, in every round of every show. They stop where
-those are turned into text, and say nothing of a call that panics or never returns. They also take
-it that one show is carried from the first clue to the last, and never restarted or put back.
+These rules are proved of the game's state and decisions, in every round of every show, with or
+without a guest. The proofs don't cover what's printed, or a crash or a hang. They assume that the
+show starts from the seed and options that you gave, and is never restarted or rewound.
 
-- Every clue is true of the mystery creature, and an answer is called right exactly when it is. It's
-  the same creature that the host gives as the answer afterward.
+- Every clue is true of the mystery creature, and an answer is called right exactly when it is.
+  The mystery creature stays the same all round, up to when the host names it.
 - All six clues together fit just one creature in the guide.
 - Nobody's pages ever cross off the mystery creature, however many they've gained, and the odds list
   exactly the suspects.
 - The rivals don't cheat:
-  - Every pick or buzz that the host takes from a rival is the one that the rival works out from
-    their own view at that moment. Their code can use no input, clock or randomness.
-  - That view is the same in any two shows that agree on the public events and on that rival's
-    pages.
-  - All that a round adds to that view is the clues, the answers that were heard, and the turns and
+  - A rival works out every pick and buzz from their own pages and the public events so far, and
+    nothing else. Their code can use no input, clock or randomness.
+  - A round's only public events are the clues, the answers that were heard, and the turns and
     scores that follow from them.
 - A rival who isn't sure waits exactly when they rate a buzz no higher than a wait.
 - Of those who buzz and aren't out, the first in the order answers. The order has everyone who is
   still in, and rotates with the pick. The pick passes to the next contestant who is still in, and
   the opening pick moves on by one each round.
-- Scores start at zero, and only settling a buzz moves one: the answerer's, by exactly the prize or
-  the penalty. A right answer pays from 5 to 10, and only naming a wrong creature loses points.
-- The moment that the recap finds for "could have known" is the first at which just one creature
-  fitted that contestant's pages and the public events. If it finds none, there was none.
-- The clues that it finds someone still needed are unplayed ones that would have made them sure, and
-  no fewer would. If it finds none, no set of them would have been enough.
+- Only an answer moves a score, and only the answerer's. A right one wins exactly the prize, which
+  is from 5 to 10, and a wrong one costs 5. That scores start at zero is only tested.
+- The recap, where "sure" means having crossed off all creatures but one:
+  - "Could have known" is the first moment at which that contestant was sure. If the recap finds no
+    such moment, there was none.
+  - The clues that someone still needed are unplayed ones that would have made them sure, and no
+    fewer would. If the recap finds none, even all six would have left another suspect.
+  - A creature is crossed off only if it was an earlier round's answer, was named wrongly, or
+    differs from a clue on that contestant's pages. This overlooks that no two creatures are alike.
+    So now and then, mostly with `--study`, you could have reasoned out the answer sooner than the
+    recap says, or when it says that you "could never have been sure".
 - Study breaks:
   - Pages change only by a turn in a break, which comes between two rounds of a show that has
     breaks. A turn adds at most one page, for the contestant whose turn it is, and takes none away.
   - The round's winner has no turn. Anyone else has one, or two if alone in last place, in the order
-    given above.
+    given under "Study breaks".
   - The page is never one that the contestant holds, or that has been taken in this break. A turn is
     lost only if there's no other.
   - Studying doesn't change the guide, the scores or the mystery creature.
-  - A rival's page is the best open one by the rivals' rule, worked out from the public board alone.
-  - A break reads the guide's pages only through your own view, which holds just your pages.
+  - A rival takes the page that the rivals' rule puts first, and goes by public facts alone.
+  - A break looks up nothing in the guide's pages but what's on your own.
 - A guest:
-  - All of the above holds with a guest too.
   - Creature 15 has exactly the name and the six traits that you gave, for the whole show.
   - Creatures 1 to 14, the first pages, the openers and the first mystery creature's number are the
     same as without the guest.
-  - Once its spelling has been accepted, a guest is kept out of the guide exactly when one of
-    creatures 1 to 14 has its name or all of its traits.
+  - A guest never joins if one of creatures 1 to 14 has its name or all of its traits. That every
+    other valid guest gets a show is only tested.
 
 ## What's only tested
 - That what's printed is what was proved. test/play.py plays over 300 whole shows, some with breaks
@@ -134,15 +136,15 @@ it that one show is carried from the first clue to the last, and never restarted
 - That the recap prints the two figures that a gambling rival went by. src/main.tests compares whole
   shows with a rehearsal that records each rival's thinking at the time.
 - Reading your commands, playing the pick, the buzz or the page that you typed, and carrying one
-  show through its six rounds, with breaks if you asked for them.
-- Five short lookups that the claims share with the code: who is out, how many clues have been
-  given, who holds a page, how many pages they hold on a trait, and how many creatures a chapter has
-  left.
+  show through its six rounds, from the seed that you gave and with breaks if you asked for them.
+- That the recap puts each finding beside the right contestant.
+- Five short lookups that the proofs take on trust: who is out, how many clues have been given, who
+  holds a page, how many pages they hold on a trait, and how many creatures a chapter has left.
 - That a seed keeps giving the same show without `--study`. test/play.py pins the clues, buzzes and
   scores of 42. No other rule depends on that pin.
 - That `--study` leaves a seed's guide, first pages, openers and mystery creatures as they are.
 - That `--guest` leaves the numbers of the later mystery creatures as they are.
-- Which spellings of a guest are accepted, how a refusal is reported, and that a show without
+- Which names and words make a valid guest, how a refusal is reported, and that a show without
   `--seed` never clashes with its guest.
 - Dealing everyone an equal share of the first pages.
 - The odds. They're estimates that are right on average, but they overlook that no two creatures are
