@@ -45,3 +45,35 @@ No bug found. Three things are for the owner to decide, below.
    | Tailspin | `tail` | The same. Otherwise a trait typed at the buzzer costs nothing. |
    | Kip | `kip` | The same, though README.md says that too short a start costs nothing. |
    | Quito | `quit` | The show ends, unsaved, though `help` says that three or more letters buzz. |
+
+## 2027-01-07, at 8aa8bde
+No bug found. This review looked where the one above didn't, and adds two small things to decide.
+
+### What I tried
+- The rivals' reasoning, which test/play.py's model doesn't work out. I redid it outside the program
+  by the same formulas, from only each rival's own pages and the public events, with and without
+  `--study`. It agrees on 5,348 picks, 14,873 choices to gamble or wait, and the recap's worth of a
+  wait in 13,192 gambles. In 3,000 shows, no rival gambled at a loss or passed up a good last chance.
+- Rules 9 and 16, against builds of older commits, on 1,000 new seeds with random typing. Shows are
+  word for word as before `--guest` and before `--study`, and have the first release's clues, buzzes
+  and scores. The 13 cases of the two earlier tickets still pass.
+- Pairs of shows on some 3,000 seeds. A guest that copies creature 15 changes only the welcome.
+  Changing a guest's trait on a page that you lack shows nothing until a clue, a rival's move, a
+  round's end or the whole guide differs. 300 shows with no seed replay from the number printed.
+- The last line of 6,000 shows, 137 of them ties. Over 18,000 rounds, each creature is the answer
+  about equally often, and each seat opens about a third of the shows.
+- A real terminal: Ctrl-C, Ctrl-D in the middle of a line, erasing, arrow keys, pasting, stopping
+  and resuming, hanging up, a non-blocking input and two idle minutes. Also a file of moves with
+  CR LF and a byte-order mark, and 200,000 lines at one prompt.
+
+### For the owner to decide
+1. **Should a buzz on an earlier round's answer cost points?** With `--seed 7`, press Enter, type
+   `v` and `kip`, and press Enter for round 2. `notes` still lists the Kipkin like any other, and
+   `7` loses 5 and puts you out, though no creature is the answer twice. NOTES.md says that such a
+   buzz is judged like any other, and the table of suspects does leave it out. But a player who goes
+   by `notes`, or mistypes a number, gets no warning.
+2. **Should Otto wait when no clue can help him?** Run `--seed 178`, always pick the first trait on
+   offer, and press Enter at every other prompt. In round 5 he's at 50% after clue 1, and his pages
+   can't tell his two suspects apart. He waits, and then gambles at the same 50% for a point less.
+   He waited like that in 22 of 3,000 shows. With `--study`, I once saw him alone at 96% let the
+   prize fall from 7 to 5. It may pass for his caution, and changing it would go against rule 9.
