@@ -330,6 +330,15 @@ test "you can pick a trait, and then buzz on a guest of the same name" with scen
   expect output.contains("You pick Voice: ") and output.contains("You say \"Voice!\"")
 }
 
+// In round 5 you hold all of the Blunkin's pages, and a Skitling that glided would be just like it.
+test "you could have known if the only other suspect would be a double" with scenarios {
+  typed = "/coat////diet//////diet////////coat//////coat/////diet///////coat//quit/"
+  output = run_with("--seed 1223 --study", typed).stdout
+  round = output.split_text("=== Round ").list()[5]
+  expect round.contains("You could have known at clue 3, but missed out.\n")
+  expect round.contains("  Marsh  1  Blunkin  moss  moths  kettle  spring  clocks  gliding  100%\n")
+}
+
 // Adds up what the host said that this contestant won and lost.
 fn announced_points(output: Str, name: Str) -> Int {
   output.lines().sum(line => match line.words().list() {
