@@ -1,6 +1,9 @@
 // Ways to set up a position for a test.
-import ./guide { Trait }
+import ./guide { Chapter, Trait }
+import ./pages { Notes, Page }
+import ./seats { Seat }
 import ./show { Show }
+import ./view { View }
 
 // Returns a show's first round, with the buzzers open on the last of these clues.
 pub fn after_clues(seed: Int, traits: [Trait]) -> Show {
@@ -22,4 +25,13 @@ pub fn mystery_of(take show: Show) -> Int {
   }
 
   show.answer()
+}
+
+// Returns the view that this contestant would have if they had gained a whole chapter, and these
+// other pages.
+pub fn after_studying(show: Show, seat: Seat, chapter: Chapter, others: [Page]) -> View {
+  var board = show.board
+  for trait in Trait.all { board.deal.add(seat, Page { trait, chapter }) }
+  for page in others { board.deal.add(seat, page) }
+  View { seat, notes: Notes.study(show.guide, board.deal, seat), board }
 }

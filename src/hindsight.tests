@@ -1,5 +1,6 @@
 import ./board { Guesses }
-import ./helpers { after_clues, mystery_of }
+import ./guide { chapter_of }
+import ./helpers { after_clues, after_studying, mystery_of }
 import ./seats { Seat }
 import ./show { Show }
 
@@ -78,5 +79,14 @@ test "the missing clues would have been enough, and no fewer would" (
   fewer = others.first_items(max(traits.size - 1, 0))
   if not traits.is_empty() {
     expect after_clues(seed, played + fewer).view(seat).suspects().size > 1
+  }
+}
+
+test "whoever holds the answer's whole entry is sure of it by the sixth clue" {
+  for seed in 0..200 {
+    show = after_clues(seed, Trait.all[..seed % 7])
+    answer = mystery_of(show)
+    view = after_studying(show, Seat.all[seed % 3], chapter_of(answer), [])
+    expect missing_clues(view, show.guide, answer) is not none
   }
 }

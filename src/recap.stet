@@ -1,5 +1,5 @@
 // The look back at the end of each round.
-import ./guide { Creature }
+import ./guide { Creature, Trait }
 import ./hindsight
 import ./narration
 import ./rivals
@@ -81,6 +81,14 @@ fn what_was_missing(show: Show, view: View) -> Text {
     else return "could never have been sure, even with all six clues"
   titles = narration.listed(traits.map(trait => copy trait.title), "and")
   "needed {traits.size.with_noun("more clue", "more clues")} to be sure: {titles}"
+}
+
+// Nobody who holds all six of the answer's traits is told that they could never have been sure.
+pub proof fn a_whole_entry_is_enough(show: Show, seat: Seat) {
+  require show.board.is_over()
+  require every trait: Trait { show.board.deal.has_studied(seat, show.answer(), trait) }
+
+  claim hindsight.missing_clues(show.view(seat), show.guide, show.answer()) is not none
 }
 
 // Shows the thinking behind each answer that a rival gave without being sure.

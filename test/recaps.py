@@ -80,9 +80,15 @@ class Round:
         weights = {}
         for name, studied in self.notes[seat].items():
             matches = [studied[clue.trait] == clue.word for clue in clues if clue.trait in studied]
-            if name not in crossed_off and all(matches):
+            if name not in crossed_off and all(matches) and not self.is_double(seat, name, clues):
                 weights[name] = 3 ** len(matches)
         return {name: weight / sum(weights.values()) for name, weight in weights.items()}
+
+    def is_double(self, seat, name, clues):
+        """The clues fill all its dots, and make it just like another that was studied in full."""
+        notes = self.notes[seat]
+        filled = {clue.trait: clue.word for clue in clues} | notes[name]
+        return len(filled) == 6 and any(notes[other] == filled for other in notes if other != name)
 
     def is_sure(self, seat, events):
         return list(self.odds(seat, events)) == [self.answer]
