@@ -11,7 +11,7 @@
 ## Rules that must always hold
 1. The host never lies: every clue is true of the mystery creature.
 2. The full set of clues fits exactly one creature in the guide.
-3. My pages never mislead me: the mystery creature is never crossed off.
+3. My pages never mislead me: the mystery creature is never crossed off, for anyone.
 4. The rivals don't cheat: they go by their own pages and by what everyone has seen.
 5. When several of us buzz at once, the first in the announced order answers, and that order rotates.
 6. A right answer wins the prize, a wrong one costs the penalty, and nothing else moves a score.
@@ -30,15 +30,17 @@
 14. In a show with a guest, creature 15 has exactly the name and the traits that I gave.
 15. A seed gives the same creatures 1 to 14, first pages, openers and numbers of the mystery
     creatures with `--guest` as without.
-16. Without `--guest`, every show is word for word as it was before there were guests.
+16. Without `--study` or `--guest`, every show is word for word as it was before there were guests.
+17. Nobody who holds all six of the answer's traits is told that they could never have been sure.
 
 ## Other rules that a player would notice
 - A page gives one trait for the creatures of one chapter.
 - Everyone knows who holds which pages, though not what's on them.
 - A contestant "could have known" once only one creature was left that they hadn't crossed off, by
-  their pages, the clues, the wrong answers and the earlier rounds' answers. Hunches from what the
-  others picked, or from their silence, don't count.
-- A creature stays a suspect even if it would be the double of an earlier answer.
+  their pages, the clues, the wrong answers, the earlier rounds' answers and doubles. Hunches from
+  what the others picked, or from their silence, don't count.
+- A rival who looks ahead crosses off their own doubles, but none for an opponent. A dot still has
+  one chance in three of each word, and a clue that would leave no suspect is worth nothing.
 - Everyone starts with nine of the 18 pages: all three on two traits, two on a third and one on a
   fourth.
 - Half a guide isn't always enough, so a contestant may be left guessing even after all six clues.

@@ -52,6 +52,14 @@ The rivals study the trait on which the contestant before them holds most pages,
 first on that contestant's clues. The prompt suggests your page by the same rule. The recap says if
 someone who could have known would still have been in doubt with their first nine pages.
 
+No two creatures are alike, which helps once you hold a whole chapter. A creature is crossed off as
+a *double* when the clues fill all its dots and make it just like another whose six traits are all
+on your pages, even one that's crossed off or was an earlier answer. The other suspects keep their
+relative odds. The rivals do the same from their own pages, and the recap counts it for everyone.
+
+The game reasons no further than that. A creature with a dot still unfilled is never a double, and
+an entry that the host read out isn't a page. So now and then you may work out more than it shows.
+
 A seed gives the same guide, first pages, openers and mystery creatures with `--study` as without.
 
 ## A guest creature
@@ -107,10 +115,10 @@ show starts from the seed and options that you gave, and is never restarted or r
     such moment, there was none.
   - The clues that someone still needed are unplayed ones that would have made them sure, and no
     fewer would. If the recap finds none, even all six would have left another suspect.
-  - A creature is crossed off only if it was an earlier round's answer, was named wrongly, or
-    differs from a clue on that contestant's pages. This overlooks that no two creatures are alike.
-    So now and then, mostly with `--study`, you could have reasoned out the answer sooner than the
-    recap says, or when it says that you "could never have been sure".
+  - A creature is crossed off just when it was an earlier round's answer, was named wrongly, differs
+    from a clue on that contestant's pages, or is a double, as under "Study breaks".
+  - For anyone who holds all six of the answer's traits, there are always clues that would have made
+    them sure, so the recap never finds that they "could never have been sure".
 - Study breaks:
   - Pages change only by a turn in a break, which comes between two rounds of a show that has
     breaks. A turn adds at most one page, for the contestant whose turn it is, and takes none away.
@@ -147,8 +155,8 @@ show starts from the seed and options that you gave, and is never restarted or r
 - Which names and words make a valid guest, how a refusal is reported, and that a show without
   `--seed` never clashes with its guest.
 - Dealing everyone an equal share of the first pages.
-- The odds. They're estimates that are right on average, but they overlook that no two creatures are
-  alike, so once in a while they give a chance to a suspect that you could have reasoned away.
+- The odds. They're estimates that are right on average, but once in a while they give a chance to a
+  suspect that you could have reasoned away, such as the twin of an entry that the host read out.
 - The rivals' judgment: they buzz when sure, name their likeliest suspect, gamble more when others
   might get in first, and beat careless play over many shows.
 

@@ -1,5 +1,5 @@
 // Ways to set up a position for a test.
-import ./guide { Chapter, Trait }
+import ./guide { Chapter, Guest, Trait }
 import ./pages { Notes, Page }
 import ./seats { Seat }
 import ./show { Show }
@@ -34,4 +34,15 @@ pub fn after_studying(show: Show, seat: Seat, chapter: Chapter, others: [Page]) 
   for trait in Trait.all { board.deal.add(seat, Page { trait, chapter }) }
   for page in others { board.deal.add(seat, page) }
   View { seat, notes: Notes.study(show.guide, board.deal, seat), board }
+}
+
+// In show 7, the Kipkin is in the Woods, and has scales, fog, goose, spring, clocks and hopping.
+pub const kipkin = 6
+
+// Returns your view of show 7, with a guest that's just like the Kipkin but for its fan of a tail.
+// You hold all of this chapter, and all of the guest's traits but the blanks.
+pub fn beside_a_near_double(blanks: [Trait], chapter: Chapter = :woods) -> View {
+  show = Show.new(7, guest: Guest { name: "Twin", profile: [1, 2, 2, 1, 2, 0] })
+  known = Trait.all.filter(trait => not blanks.has(trait))
+  after_studying(show, :you, chapter, known.map(trait => Page { trait, chapter: :peaks }))
 }

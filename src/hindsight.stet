@@ -1,6 +1,6 @@
 // Looks back on a round, to find when a contestant could have known the answer.
 import ./board { Board, Clue, penalty }
-import ./guide { Creature, Guide, Trait, creature_count, trait_count }
+import ./guide { Creature, Guide, Trait, Value, creature_count, trait_count }
 import ./view { View }
 
 // Returns the view as it was at a moment in this round. Moment 0 is the round's start, and moment n
@@ -34,13 +34,35 @@ pub fn rewind(view: View, moment: Size) -> View {
   View { ..view, board: then }
 }
 
-spec fn was_possible(view: View, moment: Int, creature: Creature) -> Bool {
+spec fn fitted(view: View, moment: Int, creature: Creature) -> Bool {
   not view.board.earlier_answers.has(creature) and every event in view.board.events[..moment] {
     match event {
       :clue(clue) => (view.notes.value(creature, clue.trait) else clue.value) == clue.value
       :miss(buzz) => buzz.guess != creature
     }
   }
+}
+
+// What the host had said of this trait by then.
+spec fn told(view: View, moment: Int, trait: Trait) -> Value? {
+  about =
+    view.board.events[..moment].first_where(event => event is :clue(clue) and clue.trait == trait)
+  if about is some(:clue(clue)) { some(clue.value) } else { none }
+}
+
+// With its blanks filled from these clues, the creature has the six traits of another in the notes.
+spec fn is_double(view: View, creature: Creature, clues: fn(Trait) -> Value?) -> Bool {
+  any other: Creature {
+    other != creature and every trait: Trait {
+      view.notes.value(other, trait) is not none
+        and view.notes.value(other, trait) == (view.notes.value(creature, trait) else clues(trait))
+    }
+  }
+}
+
+spec fn was_possible(view: View, moment: Int, creature: Creature) -> Bool {
+  fitted(view, moment, creature)
+    and not is_double(view, creature, trait => told(view, moment, trait))
 }
 
 // Just one creature fitted this contestant's pages and all that had happened.
@@ -55,7 +77,9 @@ fn was_certain(view: View, moment: Size) -> Bool {
   require moment <= view.board.events.size
   claim result == could_know(view, moment)
 
-  suspects = rewind(view, moment).suspects()
+  then = rewind(view, moment)
+  suspects = then.suspects()
+  prove every trait: Trait { then.board.revealed(trait) == told(view, moment, trait) }
   prove every creature: Creature {
     suspects.has(creature) == was_possible(view, moment, creature)
   }
@@ -90,10 +114,32 @@ spec fn would_fit(
   traits: [Trait],
   creature: Creature,
 ) -> Bool {
-  was_possible(view, view.board.events.size, creature) and every trait in traits {
+  would_match(view, guide, answer, traits, creature)
+    and not is_double(view, creature, trait => would_be_told(view, guide, answer, traits, trait))
+}
+
+spec fn would_match(
+  view: View,
+  guide: Guide,
+  answer: Creature,
+  traits: [Trait],
+  creature: Creature,
+) -> Bool {
+  fitted(view, view.board.events.size, creature) and every trait in traits {
     (view.notes.value(creature, trait) else guide.value(answer, trait))
       == guide.value(answer, trait)
   }
+}
+
+spec fn would_be_told(
+  view: View,
+  guide: Guide,
+  answer: Creature,
+  traits: [Trait],
+  trait: Trait,
+) -> Value? {
+  told(view, view.board.events.size, trait)
+    else if traits.has(trait) { some(guide.value(answer, trait)) } else { none }
 }
 
 spec fn would_know(view: View, guide: Guide, answer: Creature, traits: [Trait]) -> Bool {
@@ -110,7 +156,12 @@ fn would_be_certain(view: View, guide: Guide, answer: Creature, traits: [Trait])
   var imagined = view
   for at, trait in traits {
     invariant every creature: Creature {
-      imagined.is_suspect(creature) == would_fit(view, guide, answer, traits[..at], creature)
+      fitted(imagined, imagined.board.events.size, creature)
+        == would_match(view, guide, answer, traits[..at], creature)
+    }
+
+    invariant every asked: Trait {
+      imagined.board.revealed(asked) == would_be_told(view, guide, answer, traits[..at], asked)
     }
 
     clue = Clue { picker: view.seat, trait, value: guide.value(answer, trait) }
@@ -118,6 +169,9 @@ fn would_be_certain(view: View, guide: Guide, answer: Creature, traits: [Trait])
   }
 
   suspects = imagined.suspects()
+  prove every creature: Creature {
+    suspects.has(creature) == would_fit(view, guide, answer, traits, creature)
+  }
 
   prove if suspects.size > 0 { would_fit(view, guide, answer, traits, suspects[0]) }
   prove if suspects.size > 1 { would_fit(view, guide, answer, traits, suspects[1]) }
@@ -149,6 +203,38 @@ pub fn missing_clues(view: View, guide: Guide, answer: Creature) -> List<Trait>?
   enough = subsets(view.board.hidden_traits())
     .filter(traits => would_be_certain(view, guide, answer, traits))
   enough.min_by(traits => traits.size)
+}
+
+// After all six clues, any other creature that fits them would be the answer's double.
+pub proof fn all_clues_settle_a_whole_entry(view: View, guide: Guide, answer: Creature) {
+  require every creature: Creature, trait: Trait {
+    if view.notes.value(creature, trait) is some(value) { value == guide.value(creature, trait) }
+  }
+
+  require every trait: Trait { view.notes.value(answer, trait) is not none }
+  require view.is_suspect(answer)
+
+  claim missing_clues(view, guide, answer) is not none
+
+  spec all = chosen(view.board.hidden_traits(), [true; trait_count])
+  prove fitted(view, view.board.events.size, answer)
+  prove every trait: Trait {
+    would_be_told(view, guide, answer, all, trait) == guide.value(answer, trait)
+  }
+
+  prove would_match(view, guide, answer, all, answer)
+  prove would_fit(view, guide, answer, all, answer)
+  prove every other: Creature, trait: Trait {
+    if would_match(view, guide, answer, all, other) {
+      (view.notes.value(other, trait) else guide.value(answer, trait)) == guide.value(answer, trait)
+    }
+  }
+
+  prove every other: Creature {
+    other == answer or not would_fit(view, guide, answer, all, other)
+  }
+
+  prove would_know(view, guide, answer, all)
 }
 
 fn subsets(traits: [Trait]) -> List<List<Trait>> {

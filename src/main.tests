@@ -339,6 +339,23 @@ test "you could have known if the only other suspect would be a double" with sce
   expect round.contains("  Marsh  1  Blunkin  moss  moths  kettle  spring  clocks  gliding  100%\n")
 }
 
+test "the owner's cases for doubles are printed word for word" with scenarios {
+  (seed, typed, digest) = each(
+    (
+      1223,
+      "/coat////diet//////diet////////coat//////coat/////diet///////coat//quit/",
+      "4224ee393cb6",
+    ),
+    (322, "/coat////voice///////voice//////coat///////coat/////////quit/", "8a49d2a2707f"),
+    (309, "//coat//////coat////////coat///////coat///////coat/////diet//quit/", "c4a50d38bc29"),
+    (444, "/coat/////////diet/////diet////coat////voice///quit/", "dccde8345129"),
+  )
+
+  result = run_with("--seed {seed} --study", typed)
+  expect result.exit_code == 0 and result.stderr == ""
+  expect codec.hex(sha256.sha256(result.stdout)).starts_with(digest)
+}
+
 // Adds up what the host said that this contestant won and lost.
 fn announced_points(output: Str, name: Str) -> Int {
   output.lines().sum(line => match line.words().list() {

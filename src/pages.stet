@@ -64,8 +64,15 @@ pub fn Deal.has_studied(self, seat: Seat, creature: Creature, trait: Trait) -> B
 }
 
 // The part of the guide that one contestant has read.
-pub type Notes { cells: List<List<Value?>> }
+pub type Notes {
+  cells: List<List<Value?>>,
+  // The creatures with no blanks. It's kept because a rival asks for it at each step ahead.
+  pub readonly whole_entries: List<Creature>,
+}
   claim @cells.size == creature_count and every row in @cells { row.size == trait_count }
+  claim every creature: Creature {
+    @whole_entries.has(creature) == every trait: Trait { @cells[creature][Int(trait)] is not none }
+  }
 
 pub fn Notes.study(guide: Guide, deal: Deal, seat: Seat) -> Notes {
   // The notes hold what's on this contestant's pages, and nothing else.
@@ -82,7 +89,8 @@ pub fn Notes.study(guide: Guide, deal: Deal, seat: Seat) -> Notes {
     if deal.has_studied(seat, creature, trait) { some(guide.value(creature, trait)) } else { none }
   }))
 
-  Notes { cells }
+  creatures: List<Creature> = List.filled_by(creature_count, creature => creature)
+  Notes { cells, whole_entries: creatures.filter(creature => not cells[creature].has(none)) }
 }
 
 // Returns none if it's on a page that the contestant didn't get.

@@ -89,6 +89,8 @@ pub proof fn a_whole_entry_is_enough(show: Show, seat: Seat) {
   require every trait: Trait { show.board.deal.has_studied(seat, show.answer(), trait) }
 
   claim hindsight.missing_clues(show.view(seat), show.guide, show.answer()) is not none
+
+  hindsight.all_clues_settle_a_whole_entry(show.view(seat), show.guide, show.answer())
 }
 
 // Shows the thinking behind each answer that a rival gave without being sure.

@@ -128,6 +128,10 @@ fn worth_of_clue(view: View, picker: Seat, trait: Trait, depth: Int) -> F64 {
     var imagined = view
     imagined.board.picker = picker
     imagined.board.events.push(:clue(Clue { picker, trait, value }))
+
+    // The host can't say this if every suspect that it fits would then be another's double.
+    if not leads.any(lead => imagined.is_suspect(lead.creature)) { continue }
+
     order = imagined.board.order()
     safety = chance_none_wins(imagined, order[..place_in(order, view.seat)])
     dilemma = weigh_ahead(imagined, depth - 1)

@@ -1,7 +1,7 @@
 import ./board { Buzz, Guesses }
 import ./breaks { TakenPage }
-import ./guide { Chapter }
-import ./helpers { after_clues, mystery_of }
+import ./guide { Chapter, guest_creature }
+import ./helpers { after_clues, beside_a_near_double, mystery_of }
 import ./show { Show }
 
 test "a rival buzzes when sure, and never on a creature that's crossed off" (
@@ -59,6 +59,16 @@ test "a rival sees more danger in an opponent who has studied the clues" {
   before = danger_from(view, :otto)
   for chapter in Chapter.all { view.board.deal.add(:otto, Page { trait: :diet, chapter }) }
   expect danger_from(view, :otto) > before
+}
+
+test "looking ahead, a clue that would cross off every suspect is worth nothing" {
+  var view = beside_a_near_double(blanks: [:tail])
+  view.board.earlier_answers = List.filled_by(guest_creature, creature => creature)
+  view = left_alone(view)
+  expect view.suspects() == [guest_creature]
+
+  // A fork or a fan would win 10 points, and a spring would make the guest the Kipkin's double.
+  expect worth_of_clue(view, :you, :tail, 1).to_fixed(2) == "6.67"
 }
 
 // In show 7 you're the expert on Voice and Lair, Juno on Coat and Diet, and Otto on Tail and Gait.

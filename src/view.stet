@@ -1,6 +1,6 @@
 // What one contestant has to go on, and what follows from it.
 import ./board { Board, Event }
-import ./guide { Creature, creature_count, value_count }
+import ./guide { Creature, Trait, Value, creature_count, value_count }
 import ./pages { Notes }
 import ./seats { Seat }
 
@@ -18,6 +18,28 @@ pub fn rules_out(event: Event, notes: Notes, creature: Creature) -> Bool {
 pub fn View.is_suspect(self, creature: Creature) -> Bool {
   not @board.earlier_answers.has(creature)
     and not @board.events.any(event => rules_out(event, @notes, creature))
+    and not @would_be_double(creature)
+}
+
+// No two creatures are alike, so the mystery creature isn't one that the clues would make just like
+// another whose whole entry is in the notes. That other needn't be a suspect.
+fn View.would_be_double(self, creature: Creature) -> Bool {
+  claim result == any other: Creature {
+    other != creature and every trait: Trait {
+      @notes.value(other, trait) is not none
+        and @filled_in(creature, trait) == @notes.value(other, trait)
+    }
+  }
+
+  @notes.whole_entries.any(other => {
+    other != creature
+      and Trait.all.all(trait => @filled_in(creature, trait) == @notes.value(other, trait))
+  })
+}
+
+// Returns what the notes say of this creature, or for a blank, what a clue has said of the mystery.
+fn View.filled_in(self, creature: Creature, trait: Trait) -> Value? {
+  @notes.value(creature, trait) else @board.revealed(trait)
 }
 
 pub fn View.suspects(self) -> List<Creature> {
@@ -36,8 +58,7 @@ pub data Lead { creature: Creature, chance: F64 }
 
 // Returns each suspect with its chance of being the mystery creature, in the guide's order. A blank
 // has one chance in three of fitting a clue, so each clue that the notes confirm triples a
-// suspect's weight. This leaves out that no two creatures are alike, which now and then would rule
-// a suspect out altogether, as the double of an earlier answer.
+// suspect's weight. That no two creatures are alike can cross one off, but changes no weight.
 pub fn View.leads(self) -> List<Lead> {
   claim result.map(lead => lead.creature) == @suspects()
 

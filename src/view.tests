@@ -1,5 +1,7 @@
-import ./guide { Trait }
-import ./helpers { after_clues, mystery_of }
+import ./board { Buzz, Clue }
+import ./guide { Chapter, guest_creature }
+import ./helpers { after_clues, after_studying, beside_a_near_double, kipkin, mystery_of }
+import ./pages { Page }
 
 test "the suspects are those that match the mystery on every clue that was studied" (
   seed: Int,
@@ -45,4 +47,48 @@ test "the best lead is right about as often as its chance says" {
     // This is three standard deviations for 2,000 even bets.
     expect (promised - F64(right)).abs() < 67.0
   }
+}
+
+test "whatever pages are gained, the mystery creature stays a suspect" (
+  seed: Int,
+  seat: Seat,
+  traits: List<Trait>,
+  chapter: Chapter,
+  others: List<Page>,
+) {
+  show = after_clues(seed, traits)
+  expect after_studying(show, seat, chapter, others).is_suspect(mystery_of(show))
+}
+
+test "a double is crossed off when its last blank is filled, whatever became of the other" {
+  var view = beside_a_near_double(blanks: [:coat, :tail])
+  match each(0..3) {
+    0 => view.board.earlier_answers.push(kipkin)
+    1 => view.board.events.push(:miss(Buzz { seat: :juno, guess: kipkin }))
+    else => {}
+  }
+
+  view.hear(:coat, "scales")
+  expect view.is_suspect(guest_creature)
+  had_kipkin = view.is_suspect(kipkin)
+
+  tail = each("fork", "fan", "spring")
+  view.hear(:tail, tail)
+  expect view.is_suspect(guest_creature) == (tail != "spring")
+  expect view.is_suspect(kipkin) == (had_kipkin and tail == "spring")
+}
+
+test "an earlier answer's entry doesn't count, if part of it was only read out" {
+  var view = beside_a_near_double(blanks: [:tail], chapter: :marsh)
+  view.board.earlier_answers.push(kipkin)
+  for at, word in ["scales", "fog", "goose", "spring", "clocks", "hopping"] {
+    view.hear(Trait.all[at], word)
+  }
+
+  expect view.is_suspect(guest_creature)
+}
+
+fn View.hear(edit self, trait: Trait, word: Str) {
+  value = trait.words.find(word) else panic("not one of the trait's words")
+  @board.events.push(:clue(Clue { picker: :you, trait, value }))
 }
