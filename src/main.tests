@@ -330,6 +330,17 @@ test "you can pick a trait, and then buzz on a guest of the same name" with scen
   expect output.contains("You pick Voice: ") and output.contains("You say \"Voice!\"")
 }
 
+test "a word of the game costs nothing, though it starts the guest's name" with scenarios {
+  (name, word, reply) = each(
+    ("Buzzard", "buzz", "That isn't a creature"),
+    ("Pickle", "pick", "That isn't a creature"),
+    ("Tailspin", "tail", "It isn't time to pick"),
+  )
+
+  output = run_with("--seed 7 --guest {name},moss,fog,gong,fan,boots,rolling", "/v/{word}/").stdout
+  expect output.ends_with("Scores: You 0, Juno 0, Otto 0.\n") and output.contains(reply)
+}
+
 // In round 5 you hold all of the Blunkin's pages, and a Skitling that glided would be just like it.
 test "you could have known if the only other suspect would be a double" with scenarios {
   typed = "/coat////diet//////diet////////coat//////coat/////diet///////coat//quit/"
