@@ -60,6 +60,30 @@ test "a command is still a command if it starts a name" {
   expect parse(each("pas", "passe", "buzz pass"), ["Passerine"], is_buzzing: true) == :buzz(0)
 }
 
+test "a guest changes the meaning of none of the game's own words, but for its whole name" (
+  seed: Int,
+  letters: [u8; 5],
+  is_upper: [Bool; 5],
+) {
+  plain = Show.new(seed).guide.names
+  ending = letters.map(letter => "{Char('a' + letter % 26)}").join("")
+  for word in "buzz pick coat diet voice tail lair gait wait pass notes pages help quit".words() {
+    line = List
+      .filled_by(word.size, at => {
+        if is_upper[at] { word[at..at + 1].upper_ascii() } else { copy word[at..at + 1] }
+      })
+      .join("")
+
+    for size in 3..=word.size + ending.size {
+      if size == word.size { continue }
+      hosted = plain[..14] + [(word + ending)[..size].upper_ascii()]
+      for is_buzzing in [false, true] {
+        expect parse(" {line} ", hosted, is_buzzing) == parse(word, plain, is_buzzing)
+      }
+    }
+  }
+}
+
 test "without a guest, a word means the same whether or not the buzzers are open" (seed: Int) {
   invented = Show.new(seed).guide.names
   for whole in invented + Trait.all.map(trait => copy trait.title) {
