@@ -91,6 +91,5 @@ With `--guest`:
 - A guest may have the name or the traits of the creature that it replaces.
 - A refusal names only the first thing that's wrong. It doesn't say which creature has the guest's
   traits, since that would give away part of the guide.
-- A word that starts both a name and a trait, such as `tai` with a Tailspin, is the creature when
-  you're asked to buzz, and the trait when you're asked to pick.
-- A command stays a command even if it starts a name, so `pass` doesn't buzz on a Passerine.
+- A word that could mean the guest or a trait, such as `tai` with a Tailspin or `tail` with a Tail,
+  is the creature when you're asked to buzz, and the trait when you're asked to pick.

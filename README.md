@@ -83,7 +83,12 @@ whole, in either case.
 The guest replaces creature 15, in the Peaks, and the rest of the show comes from the seed as usual.
 So it's the answer just when creature 15 would have been. It's a creature like any other: your
 notes, suspects and odds go by your pages alone, and you buzz on it by number or by name. If its
-name starts like another's, type the whole name or enough to tell them apart. Less costs nothing.
+name starts like another's, type the whole name or enough to tell them apart. Less costs nothing,
+unless it's a whole name itself: `kip` buzzes on a Kip, even beside a Kipkin.
+
+A line that's just `buzz`, `pick` or a trait's whole name does what it does without a guest, unless
+it's the guest's whole name. So `tail` costs nothing with a Tailspin, though `tai` and `buzz tail`
+buzz on it. A command stays a command, so `quit` leaves even with a Quito.
 
 A guest that can't be used is refused before the show starts, with exit code 2 and the reason.
 That includes one that's named after a command, such as `Quit`, and one with the name or all six

@@ -28,11 +28,18 @@ pub fn parse(line: Str, names: [Text], is_buzzing: Bool = false) -> Command {
     ["quit"] => :quit
     ["pick", word] => parse_pick(word) else :unknown
     ["buzz", word] => parse_buzz(word, names) else :unknown
+    [word] if is_reserved(word, names) => parse_pick(word) else :unknown
     [word] if is_buzzing => parse_buzz(word, names) else parse_pick(word) else :unknown
     [word] => parse_pick(word) else parse_buzz(word, names) else :unknown
     [trait, chapter] => parse_study(trait, chapter) else :unknown
     else => :unknown
   }
+}
+
+// Whoever types one of the game's own words in full doesn't mean the start of a guest's name.
+fn is_reserved(word: Str, names: [Text]) -> Bool {
+  (word is "buzz" | "pick" or Trait.from_name(word) is not none)
+    and not names.any(name => name.equals_no_case_ascii(word))
 }
 
 fn parse_trait(word: Str) -> Trait? { Trait.all.first_where(trait => trait.name.starts_with(word)) }

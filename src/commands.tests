@@ -48,11 +48,25 @@ test "a whole name buzzes on its creature, and the start of two names on neither
 }
 
 test "the start of both a name and a trait is a buzz just when the buzzers are open" {
-  with_guest = names + [each("Tail", "Tailspin")]
-  word = each("tai", "Tail")
+  (guest, word) = each(("Tail", "tai"), ("Tail", "Tail"), ("Tailspin", "tai"))
+  with_guest = names + [guest]
   expect parse(word, with_guest, is_buzzing: true) == :buzz(3)
   expect parse(word, with_guest, is_buzzing: false) == :pick(:tail)
   expect parse(each("ta", "pick tail"), with_guest, is_buzzing: true) == :pick(:tail)
+}
+
+test "a guest that starts with one of the game's words can still be named" {
+  (guest, line) = each(
+    ("Buzzard", "buz"),
+    ("Buzzard", "buzza"),
+    ("Buzzard", "buzz buzz"),
+    ("Pickle", "buzz pick"),
+    ("Tailspin", "buzz tail"),
+    ("Buzz", "BUZZ"),
+    ("PICK", "pick"),
+  )
+
+  expect parse(line, names + [guest], is_buzzing: each(false, true)) == :buzz(3)
 }
 
 test "a command is still a command if it starts a name" {

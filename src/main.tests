@@ -267,6 +267,16 @@ test "the owner's cases for a guest are printed word for word" with scenarios {
       "//tail////gait/4//tail//////tail/1///tail///2//tail////gait/mcs////tail/8/",
       "a2b560f98942",
     ),
+    (
+      "--seed 7 --guest Buzzard,moss,fog,gong,fan,boots,rolling",
+      "/buzz/v/buzz/BUZZ/buzz kip/quit/",
+      "6ee91c0bb304",
+    ),
+    (
+      "--seed 7 --guest Tailspin,moss,fog,gong,fan,boots,rolling",
+      "/v/tail/buzz tail/quit/",
+      "961f3accb576",
+    ),
   )
 
   result = run_with(options, typed)
