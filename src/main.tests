@@ -318,6 +318,15 @@ test "a guest that can't be used is refused in one line, before the show starts"
     == CommandResult { exit_code: 2, stderr: "buzzer: --guest: {reason} (see --help)\n" }
 }
 
+const spaces_refusal =
+  "buzzer: --guest: it has to be typed with commas and no spaces (see --help)\n"
+
+test "a guest typed with spaces is refused for that, in quotes or not" with scenarios {
+  quote = each("", "'")
+  expect run_with("--seed 7 --guest {quote}Wuzzle, moss, fog, gong, fan, boots, rolling{quote}")
+    == CommandResult { exit_code: 2, stderr: spaces_refusal }
+}
+
 test "a fresh seed is drawn again if the guest would clash with its guide" {
   for seed in [7, 7, 19, 7] { Random.below.answer_next(seed) }
   expect fresh_seed(guests.parse("Kipkin,moss,fog,gong,fan,boots,rolling")) == 19
