@@ -327,6 +327,40 @@ test "a guest typed with spaces is refused for that, in quotes or not" with scen
     == CommandResult { exit_code: 2, stderr: spaces_refusal }
 }
 
+test "wherever a space parts a guest's words, the refusal says so" with scenarios {
+  words = "Wuzzle,moss,fog,gong,fan,boots,rolling".split(',').list()
+  at = each(1..7)
+  guest = words[..at].join(",") + each(", ", " ,", " , ", " ") + words[at..].join(",")
+  options = each(
+    "--guest {guest}",
+    "--guest '{guest}'",
+    "--study --guest={guest} --seed 7",
+    "--guest {words.join(",")} --guest {guest}",
+  )
+
+  expect run_with(options) == CommandResult { exit_code: 2, stderr: spaces_refusal }
+}
+
+test "a space in a guest is the reason given, whatever else is wrong" (before: Text, after: Text) {
+  reason = (guests.parse("{before} {after}").name) catch e { "{e}" }
+  expect reason == "it has to be typed with commas and no spaces"
+}
+
+test "spaces aren't blamed for anything else" with scenarios {
+  (options, reason) = each(
+    ("stray", "it doesn't take any operands"),
+    ("-- --guest Wuzzle, moss", "it doesn't take any operands"),
+    ("--guest Wuzzle,moss,fog,gong,fan,boots,rolling stray", "it doesn't take any operands"),
+    ("--guest R2D2,moss,fog,gong,fan,boots,rolling,fur stray", "it doesn't take any operands"),
+    ("--guest Wuzzle, moss --quick", "unknown option --quick"),
+    ("--guest Wuzzle,", "--guest: {guests.Mistake.wrong_count}"),
+    ("--guest Wuzzle,moss", "--guest: {guests.Mistake.wrong_count}"),
+  )
+
+  expect run_with(options)
+    == CommandResult { exit_code: 2, stderr: "buzzer: {reason} (see --help)\n" }
+}
+
 test "a fresh seed is drawn again if the guest would clash with its guide" {
   for seed in [7, 7, 19, 7] { Random.below.answer_next(seed) }
   expect fresh_seed(guests.parse("Kipkin,moss,fog,gong,fan,boots,rolling")) == 19
