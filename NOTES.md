@@ -91,5 +91,8 @@ With `--guest`:
 - A guest may have the name or the traits of the creature that it replaces.
 - A refusal names only the first thing that's wrong. It doesn't say which creature has the guest's
   traits, since that would give away part of the guide.
+- A space in a guest is reported before anything else that's wrong with it. A tab isn't a space.
+- Stray words on the command line are blamed on spaces only if the guest has a space, ends in a
+  comma or has too few words. An unknown option is still reported first.
 - A word that could mean the guest or a trait, such as `tai` with a Tailspin or `tail` with a Tail,
   is the creature when you're asked to buzz, and the trait when you're asked to pick.

@@ -93,6 +93,7 @@ buzz on it. A command stays a command, so `quit` leaves even with a Quito.
 A guest that can't be used is refused before the show starts, with exit code 2 and the reason.
 That includes one that's named after a command, such as `Quit`, and one with the name or all six
 traits of one of the seed's creatures 1 to 14. Without `--seed`, you get a show with no such clash.
+A guest that's typed with spaces is refused for that, whether or not it's in quotes.
 
 ## What's proved
 These rules are proved of the game's state and decisions, in every round of every show, with or

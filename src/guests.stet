@@ -2,11 +2,12 @@
 import ./commands
 import ./guide { Guest, Profile, Trait, Value, trait_count }
 
-pub type Mistake = wrong_count | bad_name | name_is_command | bad_word(Trait)
+pub type Mistake = has_spaces | wrong_count | bad_name | name_is_command | bad_word(Trait)
 
 pub Mistake is Shown {
   fn text(self) -> LogLine {
     match self {
+      :has_spaces => "it has to be typed with commas and no spaces"
       :wrong_count => "expected a name and six words, as in NAME,COAT,DIET,VOICE,TAIL,LAIR,GAIT"
       :bad_name => "the name has to be 3 to 10 letters from A to Z"
       :name_is_command => "the name is one of the game's commands, so you couldn't buzz with it"
@@ -25,6 +26,8 @@ pub fn parse(text: Str) -> Guest {
     }
   }
 
+  if text.has(' ') { fail Mistake.has_spaces }
+
   parts = text.split(',').list()
   if parts.size != 1 + trait_count { fail Mistake.wrong_count }
 
@@ -38,6 +41,12 @@ pub fn parse(text: Str) -> Guest {
   var profile: Profile = [0; trait_count]
   for at, trait in Trait.all { profile[at] = parse_value(trait, parts[1 + at]) }
   Guest { name, profile }
+}
+
+// A shell cuts a guest short at a space, and passes the rest as stray words. Returns whether spaces
+// are to blame, given that the command line has this guest and some stray words.
+pub fn was_typed_with_spaces(text: Str) -> Bool {
+  text.has(' ') or text.ends_with(",") or text.split(',').count() < 1 + trait_count
 }
 
 fn parse_value(trait: Trait, word: Str) -> Value {

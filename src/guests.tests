@@ -14,7 +14,7 @@ test "a name is kept as it was typed" {
 }
 
 test "a name is 3 to 10 letters from A to Z" {
-  name = each("", "Al", "McSquiggles", "R2D2", "Zoë", "Wuz zle", " Ace", "Ace\n", "A_e", "A@e")
+  name = each("", "Al", "McSquiggles", "R2D2", "Zoë", "Ace\n", "A_e", "A@e")
   expect parse("{name},{words}") fails :bad_name
 }
 
@@ -24,13 +24,25 @@ test "a name can't be a command that works at the buzzer" {
 }
 
 test "there have to be just six words after the name" {
-  text = each("", "Wuzzle", "{words}", "Wuzzle,{words},", "Wuzzle,{words},fur", "Wuzzle {words}")
+  text = each("", "Wuzzle", "{words}", "Wuzzle,{words},", "Wuzzle,{words},fur")
   expect parse(text) fails :wrong_count
 }
 
 test "a word has to be whole, and one of its own trait's" {
-  word = each("", "gon", "gongs", " gong", "gong ", "fan", "1")
+  word = each("", "gon", "gongs", "gong\t", "fan", "1")
   expect parse("Wuzzle,moss,fog,{word},fan,boots,rolling") fails :bad_word(:voice)
 }
 
 expect parse("Wuzzle,fog,moss,gong,fan,boots,rolling") fails :bad_word(:coat)
+
+test "a space is refused as such, wherever it is" {
+  text = each(
+    "Wuz zle,{words}",
+    " Ace,{words}",
+    "Wuzzle {words}",
+    "Wuzzle,moss,fog, gong,fan,boots,rolling",
+    "Wuzzle,moss,fog,gong ,fan,boots,rolling",
+  )
+
+  expect parse(text) fails :has_spaces
+}

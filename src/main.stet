@@ -32,14 +32,19 @@ data Options {
   seed: Int?,   // replay the show with this number
   study: Bool,  // between rounds, all but the round's winner study more pages
   // make creature 15 your own: a name of 3 to 10 letters, then its Coat, Diet, Voice, Tail, Lair
-  // and Gait, as in Wuzzle,moss,fog,gong,fan,boots,rolling
+  // and Gait, with commas and no spaces, as in Wuzzle,moss,fog,gong,fan,boots,rolling
   guest: Text?,
 }
 
 Options is cli.Cli { seed as "--seed NUMBER", guest as "--guest GUEST" }
 
+// The same options with room for stray words, to find the guest in a command line that has some.
+data LooseOptions { seed: Text?, study: Bool, guest: Text?, strays: List<Text> }
+
+LooseOptions is cli.Cli { strays as "WORD" }
+
 fn main() -> u8 {
-  options = cli.read<Options>("buzzer") catch e { return cli.report(e) }
+  options = cli.read<Options>("buzzer") catch e { return refuse_options(e) }
   run(options) catch e {
     return match e {
       guests.Mistake(mistake) => refuse_guest("{mistake}")
@@ -68,6 +73,21 @@ fn fresh_seed(guest: Guest?) -> Int {
     _ = Show.new(seed, guest: guest) catch Clash(_) { continue }
     return seed
   }
+}
+
+fn refuse_options(error: cli.Error) -> u8 {
+  if error.reason is :no_operands
+      and loose_guest() is some(text)
+      and guests.was_typed_with_spaces(text) {
+    return refuse_guest("{guests.Mistake.has_spaces}")
+  }
+
+  cli.report(error)
+}
+
+fn loose_guest() -> Text? {
+  loose = cli.read<LooseOptions>("buzzer") catch cli.Error(_) { return none }
+  loose.guest
 }
 
 fn refuse_guest(reason: LogLine) -> u8 { cli.report(cli.invalid("buzzer", "--guest: {reason}")) }

@@ -341,6 +341,17 @@ test "wherever a space parts a guest's words, the refusal says so" with scenario
   expect run_with(options) == CommandResult { exit_code: 2, stderr: spaces_refusal }
 }
 
+test "stray words are put down to a guest with a space, a last comma or few words" with scenarios {
+  guest = each(
+    "'Wuz zle,moss,fog,gong,fan,boots,rolling'",
+    "Wuzzle,moss,fog,gong,fan,boots,rolling,",
+    "''",
+  )
+
+  expect run_with(each("--guest {guest} stray", "stray --guest {guest} --seed many"))
+    == CommandResult { exit_code: 2, stderr: spaces_refusal }
+}
+
 test "a space in a guest is the reason given, whatever else is wrong" (before: Text, after: Text) {
   reason = (guests.parse("{before} {after}").name) catch e { "{e}" }
   expect reason == "it has to be typed with commas and no spaces"

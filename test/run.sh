@@ -5,6 +5,7 @@ set -eu
 "$PROGRAM" --help | grep -q usage
 "$PROGRAM" --help | grep -q -- '--study .*between rounds'
 "$PROGRAM" --help | grep -q -- '--guest .*creature 15'
+"$PROGRAM" --help | grep -q 'no spaces'
 
 code=0
 "$PROGRAM" --seed many 2> err || code=$?
