@@ -1,12 +1,7 @@
 # Notes
 
 ## Open questions
-1. What should happen if a guest has the same six traits as one of the seed's creatures 1 to 14?
-   That's about 1 seed in 50, and playing it would break rule 2. For now the guest is refused, since
-   the only other ways out are to change the guest or the rest of the seed's guide.
-2. What should happen if typing a guest's name couldn't buzz on it? For now the guest is refused if
-   its name, in either case, is that of one of creatures 1 to 14, or is `wait`, `pass`, `notes`,
-   `pages`, `help` or `quit`.
+None.
 
 ## Rules that must always hold
 1. The host never lies: every clue is true of the mystery creature.
@@ -53,8 +48,9 @@
 - The host says who else buzzed, but not what they would have named. The rivals ignore that.
 - `wait` or `pass` does what Enter does, `?` is `help`, and `pick` or `buzz` may come before a
   trait or a creature. Nothing may come before a page.
-- A buzz on a creature that's already crossed off is judged like any other. A line that names no
-  creature costs nothing, and the question is asked again.
+- A buzz on a creature that's already crossed off, even an earlier answer, costs 5 like any other
+  wrong one. A line that names no creature costs nothing, and the question is asked again.
+- Otto may wait even when no clue can help him.
 - The rivals play for points, and ignore the scores, even when a gamble could cost them the trophy.
 - A wrong answer is worded the same in the last round as in the others.
 - The recap gives everyone's number of suspects, even though that can hint at the rivals' pages.
@@ -88,7 +84,9 @@ With `--study`:
 
 With `--guest`:
 - The welcome names the guest in a paragraph before the rules. `help` doesn't repeat it.
-- A guest may have the name or the traits of the creature that it replaces.
+- A guest is refused if it has the name, in either case, or all six traits of one of creatures 1 to
+  14. It may have those of the creature that it replaces.
+- A guest is refused if it's named `wait`, `pass`, `notes`, `pages`, `help` or `quit`.
 - A refusal names only the first thing that's wrong. It doesn't say which creature has the guest's
   traits, since that would give away part of the guide.
 - A space in a guest is reported before anything else that's wrong with it. A tab isn't a space.
