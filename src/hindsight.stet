@@ -34,7 +34,8 @@ pub fn rewind(view: View, moment: Size) -> View {
   View { ..view, board: then }
 }
 
-spec fn fitted(view: View, moment: Int, creature: Creature) -> Bool {
+// No clue, wrong answer or earlier round had ruled the creature out, though it may be a double.
+spec fn matched(view: View, moment: Int, creature: Creature) -> Bool {
   not view.board.earlier_answers.has(creature) and every event in view.board.events[..moment] {
     match event {
       :clue(clue) => (view.notes.value(creature, clue.trait) else clue.value) == clue.value
@@ -61,7 +62,7 @@ spec fn is_double(view: View, creature: Creature, clues: fn(Trait) -> Value?) ->
 }
 
 spec fn was_possible(view: View, moment: Int, creature: Creature) -> Bool {
-  fitted(view, moment, creature)
+  matched(view, moment, creature)
     and not is_double(view, creature, trait => told(view, moment, trait))
 }
 
@@ -77,9 +78,7 @@ fn was_certain(view: View, moment: Size) -> Bool {
   require moment <= view.board.events.size
   claim result == could_know(view, moment)
 
-  then = rewind(view, moment)
-  suspects = then.suspects()
-  prove every trait: Trait { then.board.revealed(trait) == told(view, moment, trait) }
+  suspects = rewind(view, moment).suspects()
   prove every creature: Creature {
     suspects.has(creature) == was_possible(view, moment, creature)
   }
@@ -125,7 +124,7 @@ spec fn would_match(
   traits: [Trait],
   creature: Creature,
 ) -> Bool {
-  fitted(view, view.board.events.size, creature) and every trait in traits {
+  matched(view, view.board.events.size, creature) and every trait in traits {
     (view.notes.value(creature, trait) else guide.value(answer, trait))
       == guide.value(answer, trait)
   }
@@ -156,7 +155,7 @@ fn would_be_certain(view: View, guide: Guide, answer: Creature, traits: [Trait])
   var imagined = view
   for at, trait in traits {
     invariant every creature: Creature {
-      fitted(imagined, imagined.board.events.size, creature)
+      matched(imagined, imagined.board.events.size, creature)
         == would_match(view, guide, answer, traits[..at], creature)
     }
 
@@ -217,7 +216,7 @@ pub proof fn all_clues_settle_a_whole_entry(view: View, guide: Guide, answer: Cr
   claim missing_clues(view, guide, answer) is not none
 
   spec all = chosen(view.board.hidden_traits(), [true; trait_count])
-  prove fitted(view, view.board.events.size, answer)
+  prove matched(view, view.board.events.size, answer)
   prove every trait: Trait {
     would_be_told(view, guide, answer, all, trait) == guide.value(answer, trait)
   }
