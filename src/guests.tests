@@ -1,6 +1,6 @@
-const words = "moss,fog,gong,fan,boots,rolling"
+import ./helpers { six_words }
 
-expect parse("Wuzzle,{words}") == Guest { name: "Wuzzle", profile: [2, 2, 1, 1, 0, 2] }
+expect parse("Wuzzle,{six_words}") == Guest { name: "Wuzzle", profile: [2, 2, 1, 1, 0, 2] }
 
 test "any six traits can be given, in either case" (profile: Profile) {
   typed = Trait.all.map(trait => trait.word(profile[Int(trait)])).join(",")
@@ -10,21 +10,21 @@ test "any six traits can be given, in either case" (profile: Profile) {
 
 test "a name is kept as it was typed" {
   name = each("Ace", "McSquiggle", "zzz", "AZAZAZAZAZ", "Juno", "Buzz", "Pick", "Tail", "Quitter")
-  expect parse("{name},{words}").name == name
+  expect parse("{name},{six_words}").name == name
 }
 
 test "a name is 3 to 10 letters from A to Z" {
   name = each("", "Al", "McSquiggles", "R2D2", "Zoë", "Ace\n", "A_e", "A@e")
-  expect parse("{name},{words}") fails :bad_name
+  expect parse("{name},{six_words}") fails :bad_name
 }
 
 test "a name can't be a command that works at the buzzer" {
   name = each("Wait", "pass", "Notes", "Pages", "HELP", "Quit")
-  expect parse("{name},{words}") fails :name_is_command
+  expect parse("{name},{six_words}") fails :name_is_command
 }
 
 test "there have to be just six words after the name" {
-  text = each("", "Wuzzle", "{words}", "Wuzzle,{words},", "Wuzzle,{words},fur")
+  text = each("", "Wuzzle", "{six_words}", "Wuzzle,{six_words},", "Wuzzle,{six_words},fur")
   expect parse(text) fails :wrong_count
 }
 
@@ -37,9 +37,9 @@ expect parse("Wuzzle,fog,moss,gong,fan,boots,rolling") fails :bad_word(:coat)
 
 test "a space is refused as such, wherever it is" {
   text = each(
-    "Wuz zle,{words}",
-    " Ace,{words}",
-    "Wuzzle {words}",
+    "Wuz zle,{six_words}",
+    " Ace,{six_words}",
+    "Wuzzle {six_words}",
     "Wuzzle,moss,fog, gong,fan,boots,rolling",
     "Wuzzle,moss,fog,gong ,fan,boots,rolling",
   )

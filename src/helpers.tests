@@ -46,3 +46,6 @@ pub fn beside_a_near_double(blanks: [Trait], chapter: Chapter = :woods) -> View 
   known = Trait.all.filter(trait => not blanks.has(trait))
   after_studying(show, :you, chapter, known.map(trait => Page { trait, chapter: :peaks }))
 }
+
+// The traits of the README's Wuzzle, as they're typed after a guest's name.
+pub const six_words = "moss,fog,gong,fan,boots,rolling"

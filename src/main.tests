@@ -6,24 +6,38 @@ import sha256
 import server/scenarios { CommandResult, becomes_true, run_command, start_command }
 import ./board { Guesses }
 import ./guide { creature_count }
+import ./helpers { six_words }
 import ./narration
 import ./screens
 
-// Returns what a show prints when it's given these lines, after the Enter that starts it.
-fn transcript(lines: [Text], seed: Int = 7, has_breaks: Bool = false) -> Text {
-  var output = ""
-  options = if has_breaks { "--seed={seed} --study" } else { "--seed={seed}" }
+// Runs the real main on a simulated machine. In what's typed, each slash is a press of Enter.
+fn run_with(options: Str, typed: Str = "") -> CommandResult {
+  var result = CommandResult {}
   scenarios.run(main, autostart: false, () => {
-    result = run_command(options, input: "\n" + lines.map(line => "{line}\n").join(""))
-    expect result.exit_code == 0 and result.stderr == ""
-    output = result.stdout
+    result = run_command(options, input: typed.replace("/", "\n"))
   })
 
-  output
+  result
+}
+
+// Returns what's printed by a run that has to succeed.
+fn transcript(options: Str, typed: Str) -> Text {
+  result = run_with(options, typed)
+  expect result.exit_code == 0 and result.stderr == ""
+  result.stdout
+}
+
+// Returns how a run ends if its command line is refused for this reason.
+fn refusal(reason: Str) -> CommandResult {
+  CommandResult { exit_code: 2, stderr: "buzzer: {reason} (see --help)\n" }
+}
+
+fn options_for(seed: Int, has_breaks: Bool) -> Text {
+  if has_breaks { "--seed={seed} --study" } else { "--seed={seed}" }
 }
 
 test "a right answer wins the prize" with scenarios {
-  output = transcript(["voice", "kipkin"])
+  output = transcript("--seed 7", "/voice/kipkin/")
   expect output.contains("Clue 1, for 10 points. You pick Voice: \"It sounds like a goose.\"\n")
   expect output.contains("Buzzer order: Juno, then Otto, then you.\n")
   expect output.contains("BZZT! You say \"Kipkin!\"\nRight! You win 10 points.\n")
@@ -31,53 +45,53 @@ test "a right answer wins the prize" with scenarios {
 }
 
 test "a wrong answer costs the penalty, and the rivals finish the round" with scenarios {
-  output = transcript(["voice", "1"])
+  output = transcript("--seed 7", "/voice/1/")
   expect output.contains("BZZT! You say \"Blunlewisp!\"\nWrong! You lose 5 points")
   expect output.count("Buzz? ") == 1 and output.contains("It was the Kipkin.")
   expect output.contains("Scores: You -5, ")
 }
 
 test "when you and a rival buzz at once, the announced order decides" with scenarios {
-  output = transcript(["voice", "", "", "7"])
+  output = transcript("--seed 7", "/voice///7/")
   expect output.contains("Buzzer order: you, then Juno, then Otto.\n")
   expect output.contains("It's you and Otto at once, so the order decides.\nYou say \"Kipkin!\"")
   expect output.ends_with("Scores: You 8, Juno 0, Otto 0.\n")
 }
 
 test "the recap counts a rival's patience in the worth of a wait" with scenarios {
-  var output = transcript(["", "", "", "lair", "pudibou"], seed: 181)
+  var output = transcript("--seed 181", "////lair/pudibou/")
   expect output.contains("Juno gambled at 60%, rating a buzz at 3.4 points and a wait at 3.3.\n")
   expect output.contains("Otto gambled at 75%, rating a buzz at 3.3 points and a wait at 3.1.\n")
   expect output.ends_with("Scores: You -5, Juno -5, Otto 6.\n")
 
-  output = transcript(["voice", "pudlewort"], seed: 42)
+  output = transcript("--seed 42", "/voice/pudlewort/")
   expect output.contains("Juno gambled at 60%, rating a buzz at 2.2 points and a wait at 1.7.\n")
   expect output.ends_with("Scores: You -5, Juno 7, Otto 0.\n")
 
-  output = transcript(["", "", "lair", ""], seed: 61)
+  output = transcript("--seed 61", "///lair//")
   expect output.contains("Juno gambled at 60%, rating a buzz at 2.8 points and a wait at 2.1.\n")
   expect output.ends_with("Scores: You 0, Juno 8, Otto 0.\n")
 }
 
 test "the recap shows no gamble if only you buzzed without being sure" with scenarios {
-  output = transcript(["voice", "kipkin"])
+  output = transcript("--seed 7", "/voice/kipkin/")
   expect output.contains("You needed 2 more clues to be sure: Diet and Lair.\n")
   expect not output.contains("gambled")
 }
 
 test "the recap says that you were already out, and that a rival was" with scenarios {
-  expect transcript(["", "gait", "", "4"], seed: 8)
+  expect transcript("--seed 8", "//gait//4/")
     .contains("You could have known at clue 4, but were already out.\n")
-  expect transcript(["voice", "pudlewort"], seed: 42)
+  expect transcript("--seed 42", "/voice/pudlewort/")
     .contains("You could have known once Pudlewort was ruled out, but were already out.\n")
 
-  output = transcript(["", "", "", "lair", "pudibou"], seed: 181)
+  output = transcript("--seed 181", "////lair/pudibou/")
   expect output.contains("You could have known at clue 4, but were already out.\n")
   expect output.contains("Juno could have known at clue 3, but was already out.\n")
 }
 
 test "a line that doesn't fit the question costs nothing" with scenarios {
-  output = transcript(["7", "wings", "help", "pages", "notes", "voice", "lair", "16", "quit", "7"])
+  output = transcript("--seed 7", "/7/wings/help/pages/notes/voice/lair/16/quit/7/")
   expect output.contains("The buzzers are off") and output.contains("Type a trait, or help.")
   expect output.contains("It isn't time to pick") and output.contains("That isn't a creature")
   expect output.count("To pick ") == 2 and output.count("Your notes.") == 2
@@ -85,7 +99,7 @@ test "a line that doesn't fit the question costs nothing" with scenarios {
 }
 
 test "the first letter of the Quagster's name doesn't end the show" with scenarios {
-  output = transcript(["voice", "q", "kipkin"])
+  output = transcript("--seed 7", "/voice/q/kipkin/")
   expect output.contains("10  Quagster") and output.contains("That isn't a creature")
   expect output.ends_with("You leave the studio. Scores: You 10, Juno 0, Otto 0.\n")
 }
@@ -102,7 +116,7 @@ test "each question is printed before its answer is read" with scenarios {
 }
 
 test "a break shows your choices, and then your notes on the chapter you chose" with scenarios {
-  output = transcript(["", "gait", "", "", "lair peaks", "notes", "pages"], 2, has_breaks: true)
+  output = transcript("--seed 2 --study", "//gait///lair peaks/notes/pages/")
   expect output.contains("""
     Scores: You 0, Juno 8, Otto 0.
 
@@ -138,7 +152,7 @@ test "a break shows your choices, and then your notes on the chapter you chose" 
 }
 
 test "if you won the round, only the rivals study" with scenarios {
-  expect transcript(["", "", "voice", "12"], 17, has_breaks: true).contains("""
+  expect transcript("--seed 17 --study", "///voice/12/").contains("""
     Study break: Otto, then Juno.
 
     Otto studies Coat in the Woods.
@@ -150,9 +164,8 @@ test "if you won the round, only the rivals study" with scenarios {
 }
 
 test "a page that you can't take costs nothing, and only the prompt is repeated" with scenarios {
-  round: List<Text> = ["", "", "diet", "", "", ""]
-  tries: List<Text> = ["coat woods", "voice peaks", "marsh coat", "coat", "7", "pass"]
-  output = transcript(round + tries, 78, has_breaks: true)
+  tries = "coat woods/voice peaks/marsh coat/coat/7/pass/"
+  output = transcript("--seed 78 --study", "///diet////" + tries)
   prompt = "Study which page? Type a trait and a chapter, or press Enter for Coat Peaks."
   replies = output.split_text("\n\n{prompt}\n\n").list()
   expect replies[1..6] == [
@@ -167,8 +180,7 @@ test "a page that you can't take costs nothing, and only the prompt is repeated"
 }
 
 test "you can look things up in a break, or leave" with scenarios {
-  round: List<Text> = ["", "gait", "", ""]
-  output = transcript(round + ["notes", "pages", "help", "quit", "c m"], 2, has_breaks: true)
+  output = transcript("--seed 2 --study", "//gait///notes/pages/help/quit/c m/")
   expect output.count("Study which page?") == 4 and output.count("Your notes.") == 2
   expect output.count("  To study  type a trait and a chapter, such as coat marsh or c m\n") == 2
   expect output.ends_with("Tail Marsh.\n\nYou leave the studio. Scores: You 0, Juno 8, Otto 0.\n")
@@ -176,15 +188,14 @@ test "you can look things up in a break, or leave" with scenarios {
 
 test "a page can't be studied outside a break" with scenarios {
   has_breaks = each(false, true)
-  output = transcript(["coat marsh", "voice", "coat marsh", "kipkin", "coat marsh"], 7, has_breaks)
+  output = transcript(options_for(7, has_breaks), "/coat marsh/voice/coat marsh/kipkin/coat marsh/")
   expect output.contains("Type a trait, or help.") and output.contains("That isn't a creature")
   expect output.count("Press Enter for round 2.") == 2 and not output.contains("You study")
   expect output.contains("Study break") == has_breaks and output.contains("To study") == has_breaks
 }
 
 test "the recap says who wouldn't have known without the breaks" with scenarios {
-  first: List<Text> = ["", "", "lair", "", "gait woods", ""]
-  output = transcript(first + ["", "lair", "", "", "10", "quit"], 61, has_breaks: true)
+  output = transcript("--seed 61 --study", "///lair//gait woods///lair///10/quit/")
   expect output.contains("""
     You could have known at clue 5, but were already out.
     Juno could have known once Blunadon was ruled out, but was already out.
@@ -195,7 +206,7 @@ test "the recap says who wouldn't have known without the breaks" with scenarios 
 }
 
 test "if nobody won, all three study, and your second turn shows the new pages" with scenarios {
-  output = transcript(["", "", "voice", "", "2", "G P", ""], 73, has_breaks: true)
+  output = transcript("--seed 73 --study", "///voice//2/G P//")
   expect output.contains("Study break: you, then Otto, then Juno, then you.\n")
   expect output.contains("You study Gait in the Peaks.\n")
   expect output.contains("  Gait      Peaks         all           Woods\n")
@@ -203,60 +214,47 @@ test "if nobody won, all three study, and your second turn shows the new pages" 
 }
 
 test "once you hold every page, you lose your turn without being asked" with scenarios {
-  lines = "1////coat/1////1////7////coat/4///4".split('/').map(line => copy line)
-  output = transcript(lines, 105, has_breaks: true)
+  output = transcript("--seed 105 --study", "/1////coat/1////1////7////coat/4///4/")
   expect output.contains("Otto studies Diet in the Peaks.\n\nYou have no page left to take.\n")
   expect output.contains("Without the study breaks, you would still have had 4 suspects.\n")
   expect output.count("Study break: ") == 5 and output.contains("Final scores: ")
 }
 
-// Each has a seed, whether there are breaks, the lines typed with a slash between them, and the
-// start of the SHA-256 of all that the owner's case prints.
+// Each has the options, what's typed, and the start of the SHA-256 of all that's printed.
 test "the owner's cases for study breaks are printed word for word" with scenarios {
-  (seed, has_breaks, typed, digest) = each(
-    (2, true, "/gait///lair peaks/notes/pages/", "b39330b4803c"),
-    (17, true, "//voice/12/pages", "81d93ece5f27"),
-    (78, true, "//diet////coat woods/voice peaks/marsh coat/coat/7/help/pass", "dc2710b18588"),
-    (73, true, "//voice//2/G P/", "a835c6e5613b"),
-    (61, true, "//lair//gait woods///lair///10/quit", "323eba22c3af"),
+  (options, typed, digest) = each(
+    ("--seed 2 --study", "//gait///lair peaks/notes/pages//", "b39330b4803c"),
+    ("--seed 17 --study", "///voice/12/pages/", "81d93ece5f27"),
     (
-      54,
-      true,
-      "diet////gait/1/L P/////diet/14//lair woods///diet//3//diet//6///10///gait/5",
+      "--seed 78 --study",
+      "///diet////coat woods/voice peaks/marsh coat/coat/7/help/pass/",
+      "dc2710b18588",
+    ),
+    ("--seed 73 --study", "///voice//2/G P//", "a835c6e5613b"),
+    ("--seed 61 --study", "///lair//gait woods///lair///10/quit/", "323eba22c3af"),
+    (
+      "--seed 54 --study",
+      "/diet////gait/1/L P/////diet/14//lair woods///diet//3//diet//6///10///gait/5/",
       "75e3811f5291",
     ),
-    (105, true, "1////coat/1////1////7////coat/4///4", "ad3dde112327"),
-    (71, false, "coat//////coat/1/1/coat marsh/help", "5534274e5f46"),
+    ("--seed 105 --study", "/1////coat/1////1////7////coat/4///4/", "ad3dde112327"),
+    ("--seed 71", "/coat//////coat/1/1/coat marsh/help/", "5534274e5f46"),
   )
 
-  output = transcript(typed.split('/').map(line => copy line), seed, has_breaks)
+  output = transcript(options, typed)
   expect codec.hex(sha256.sha256(output)).starts_with(digest)
-}
-
-// Runs the program on these lines, each of which ends with a slash.
-fn run_with(options: Str, typed: Str = "") -> CommandResult {
-  var result = CommandResult {}
-  scenarios.run(main, autostart: false, () => {
-    result = run_command(options, input: typed.replace("/", "\n"))
-  })
-
-  result
 }
 
 // As above, each ends with the start of the SHA-256 of all that the owner's case prints.
 test "the owner's cases for a guest are printed word for word" with scenarios {
   (options, typed, digest) = each(
-    (
-      "--seed 19 --guest Wuzzle,moss,fog,gong,fan,boots,rolling",
-      "//diet/wuz/quit/",
-      "a04e330aadaf",
-    ),
+    ("--seed 19 --guest Wuzzle,{six_words}", "//diet/wuz/quit/", "a04e330aadaf"),
     (
       "--seed 38 --guest Ace,fur,embers,kettle,fork,wells,hopping",
       "//tail///quit/",
       "5424485b7bee",
     ),
-    ("--seed 1 --guest Wuzzle,moss,fog,gong,fan,boots,rolling", "/WUZZLE/quit/", "94406d7e3d1f"),
+    ("--seed 1 --guest Wuzzle,{six_words}", "/WUZZLE/quit/", "94406d7e3d1f"),
     (
       "--seed 50 --study --guest Toffle,scales,moths,goose,spring,clocks,gliding",
       "//tail////gait//6/coat peaks/voice peaks//tail///15/quit/",
@@ -267,16 +265,8 @@ test "the owner's cases for a guest are printed word for word" with scenarios {
       "//tail////gait/4//tail//////tail/1///tail///2//tail////gait/mcs////tail/8/",
       "a2b560f98942",
     ),
-    (
-      "--seed 7 --guest Buzzard,moss,fog,gong,fan,boots,rolling",
-      "/buzz/v/buzz/BUZZ/buzz kip/quit/",
-      "6ee91c0bb304",
-    ),
-    (
-      "--seed 7 --guest Tailspin,moss,fog,gong,fan,boots,rolling",
-      "/v/tail/buzz tail/quit/",
-      "961f3accb576",
-    ),
+    ("--seed 7 --guest Buzzard,{six_words}", "/buzz/v/buzz/BUZZ/buzz kip/quit/", "6ee91c0bb304"),
+    ("--seed 7 --guest Tailspin,{six_words}", "/v/tail/buzz tail/quit/", "961f3accb576"),
   )
 
   result = run_with(options, typed)
@@ -285,8 +275,7 @@ test "the owner's cases for a guest are printed word for word" with scenarios {
 }
 
 test "a guest is introduced once, and is then a creature like any other" with scenarios {
-  output =
-    run_with("--seed 19 --guest Wuzzle,moss,fog,gong,fan,boots,rolling", "help///diet/wuz/").stdout
+  output = transcript("--seed 19 --guest Wuzzle,{six_words}", "help///diet/wuz/")
   expect output.contains(
     "guide.\n\nTonight's guest is the Wuzzle, number 15 in the guide.\n\nEach "
   )
@@ -302,33 +291,28 @@ test "a guest that can't be used is refused in one line, before the show starts"
       "expected a name and six words, as in NAME,COAT,DIET,VOICE,TAIL,LAIR,GAIT",
     ),
     ("Wuzzle,fog,moss,gong,fan,boots,rolling", "the Coat has to be fur, scales or moss"),
-    ("R2D2,moss,fog,gong,fan,boots,rolling", "the name has to be 3 to 10 letters from A to Z"),
-    (
-      "Quit,moss,fog,gong,fan,boots,rolling",
-      "the name is one of the game's commands, so you couldn't buzz with it",
-    ),
-    ("kipkin,moss,fog,gong,fan,boots,rolling", "this seed has another creature with the same name"),
+    ("R2D2,{six_words}", "the name has to be 3 to 10 letters from A to Z"),
+    ("Quit,{six_words}", "the name is one of the game's commands, so you couldn't buzz with it"),
+    ("kipkin,{six_words}", "this seed has another creature with the same name"),
     (
       "Wuzzle,scales,fog,goose,spring,clocks,hopping",
       "this seed has another creature with the same six traits",
     ),
   )
 
-  expect run_with("--seed 7 --guest {guest}")
-    == CommandResult { exit_code: 2, stderr: "buzzer: --guest: {reason} (see --help)\n" }
+  expect run_with("--seed 7 --guest {guest}") == refusal("--guest: {reason}")
 }
 
-const spaces_refusal =
-  "buzzer: --guest: it has to be typed with commas and no spaces (see --help)\n"
+const no_spaces = "--guest: it has to be typed with commas and no spaces"
 
 test "a guest typed with spaces is refused for that, in quotes or not" with scenarios {
   quote = each("", "'")
   expect run_with("--seed 7 --guest {quote}Wuzzle, moss, fog, gong, fan, boots, rolling{quote}")
-    == CommandResult { exit_code: 2, stderr: spaces_refusal }
+    == refusal(no_spaces)
 }
 
 test "wherever a space parts a guest's words, the refusal says so" with scenarios {
-  words = "Wuzzle,moss,fog,gong,fan,boots,rolling".split(',').list()
+  words = "Wuzzle,{six_words}".split(',').list()
   at = each(1..7)
   guest = words[..at].join(",") + each(", ", " ,", " , ", " ") + words[at..].join(",")
   options = each(
@@ -338,18 +322,14 @@ test "wherever a space parts a guest's words, the refusal says so" with scenario
     "--guest {words.join(",")} --guest {guest}",
   )
 
-  expect run_with(options) == CommandResult { exit_code: 2, stderr: spaces_refusal }
+  expect run_with(options) == refusal(no_spaces)
 }
 
 test "stray words are put down to a guest with a space, a last comma or few words" with scenarios {
-  guest = each(
-    "'Wuz zle,moss,fog,gong,fan,boots,rolling'",
-    "Wuzzle,moss,fog,gong,fan,boots,rolling,",
-    "''",
-  )
+  guest = each("'Wuz zle,{six_words}'", "Wuzzle,{six_words},", "''")
 
   expect run_with(each("--guest {guest} stray", "stray --guest {guest} --seed many"))
-    == CommandResult { exit_code: 2, stderr: spaces_refusal }
+    == refusal(no_spaces)
 }
 
 test "a space in a guest is the reason given, whatever else is wrong" (before: Text, after: Text) {
@@ -361,36 +341,31 @@ test "spaces aren't blamed for anything else" with scenarios {
   (options, reason) = each(
     ("stray", "it doesn't take any operands"),
     ("-- --guest Wuzzle, moss", "it doesn't take any operands"),
-    ("--guest Wuzzle,moss,fog,gong,fan,boots,rolling stray", "it doesn't take any operands"),
-    ("--guest R2D2,moss,fog,gong,fan,boots,rolling,fur stray", "it doesn't take any operands"),
+    ("--guest Wuzzle,{six_words} stray", "it doesn't take any operands"),
+    ("--guest R2D2,{six_words},fur stray", "it doesn't take any operands"),
     ("--guest Wuzzle, moss --quick", "unknown option --quick"),
     ("--guest Wuzzle,", "--guest: {guests.Mistake.wrong_count}"),
     ("--guest Wuzzle,moss", "--guest: {guests.Mistake.wrong_count}"),
   )
 
-  expect run_with(options)
-    == CommandResult { exit_code: 2, stderr: "buzzer: {reason} (see --help)\n" }
+  expect run_with(options) == refusal(reason)
 }
 
 test "a fresh seed is drawn again if the guest would clash with its guide" {
   for seed in [7, 7, 19, 7] { Random.below.answer_next(seed) }
-  expect fresh_seed(guests.parse("Kipkin,moss,fog,gong,fan,boots,rolling")) == 19
+  expect fresh_seed(guests.parse("Kipkin,{six_words}")) == 19
   expect fresh_seed(none) == 7
 }
 
 test "the start of two names costs nothing" with scenarios {
-  output = run_with(
-    "--seed 7 --guest Kipper,moss,fog,gong,fan,boots,rolling",
-    "/kip/voice/kip/kipk/",
-  ).stdout
+  output = transcript("--seed 7 --guest Kipper,{six_words}", "/kip/voice/kip/kipk/")
   expect output.contains("The buzzers are off")
   expect output.count("Two names start that way. Type more letters, or a number.\n") == 1
   expect output.ends_with("Scores: You 10, Juno 0, Otto 0.\n")
 }
 
 test "you can pick a trait, and then buzz on a guest of the same name" with scenarios {
-  output =
-    run_with("--seed 7 --guest Voice,moss,fog,gong,fan,boots,rolling", "/voice/voice/").stdout
+  output = transcript("--seed 7 --guest Voice,{six_words}", "/voice/voice/")
   expect output.contains("You pick Voice: ") and output.contains("You say \"Voice!\"")
 }
 
@@ -401,14 +376,14 @@ test "a word of the game costs nothing, though it starts the guest's name" with 
     ("Tailspin", "tail", "It isn't time to pick"),
   )
 
-  output = run_with("--seed 7 --guest {name},moss,fog,gong,fan,boots,rolling", "/v/{word}/").stdout
+  output = transcript("--seed 7 --guest {name},{six_words}", "/v/{word}/")
   expect output.ends_with("Scores: You 0, Juno 0, Otto 0.\n") and output.contains(reply)
 }
 
 // In round 5 you hold all of the Blunkin's pages, and a Skitling that glided would be just like it.
 test "you could have known if the only other suspect would be a double" with scenarios {
   typed = "/coat////diet//////diet////////coat//////coat/////diet///////coat//quit/"
-  output = run_with("--seed 1223 --study", typed).stdout
+  output = transcript("--seed 1223 --study", typed)
   round = output.split_text("=== Round ").list()[5]
   expect round.contains("You could have known at clue 3, but missed out.\n")
   expect round.contains("  Marsh  1  Blunkin  moss  moths  kettle  spring  clocks  gliding  100%\n")
@@ -442,13 +417,13 @@ fn announced_points(output: Str, name: Str) -> Int {
 
 test "whatever you play, the show ends with the scores that were announced" with scenarios {
   seed = each(0..12)
-  var lines = List<Text>()
+  var typed = "/"
   for turn in 0..60 {
-    lines.append(["c", "d", "v", "t", "l", "g"])
-    lines.push(if (turn + seed) % 4 == 0 { "{turn % 15 + 1}" } else { "" })
+    typed.add("c/d/v/t/l/g/")
+    typed.add(if (turn + seed) % 4 == 0 { "{turn % 15 + 1}/" } else { "/" })
   }
 
-  output = transcript(lines, seed)
+  output = transcript("--seed {seed}", typed)
   scores = ["You", "Juno", "Otto"].map(name => "{name} {announced_points(output, name)}")
   expect output.contains("Final scores: {scores.join(", ")}.\n")
   expect output.count("It was the ") == 6 and output.count("Recap: ") == 6
@@ -456,7 +431,7 @@ test "whatever you play, the show ends with the scores that were announced" with
 }
 
 // What you type in a show, and the lines that it should print about everyone's moves.
-data Script { typed: List<Text> = [], printed: List<Text> = [] }
+data Script { typed: Text = "", printed: List<Text> = [] }
 
 fn Script.give_clue(edit self, edit show: Show, edit rng: random.Rng) {
   picker = show.board.picker
@@ -467,7 +442,7 @@ fn Script.give_clue(edit self, edit show: Show, edit rng: random.Rng) {
     rivals.pick(show.view(picker))
   }
 
-  if picker is :you and hidden.size > 1 { @typed.push(trait.name) }
+  if picker is :you and hidden.size > 1 { @typed.add("{trait.name}/") }
   clue = show.reveal(trait)
   @printed.push(narration.clue(clue, show.board))
 }
@@ -483,9 +458,9 @@ fn Script.open_buzzers(edit self, edit show: Show, edit rng: random.Rng) -> Text
     } else if rng.below(5) == 0 {
       creature = rng.below(creature_count)
       guesses[Int(seat)] = creature
-      @typed.push("{creature + 1}")
+      @typed.add("{creature + 1}/")
     } else {
-      @typed.push("")
+      @typed.add("/")
     }
   }
 
@@ -506,7 +481,7 @@ fn Script.take_turn(edit self, edit show: Show, edit rng: random.Rng) {
   study_break = show.study_break()
   open = study_break.open_pages(show.board.deal)
   if study_break.student() is :you and rng.choice(open) is some(page) {
-    @typed.push("{page.trait.name} {page.chapter.name}")
+    @typed.add("{page.trait.name} {page.chapter.name}/")
     show.study(page)
   } else {
     show.study(rivals.choose_page(show.board, study_break))
@@ -518,6 +493,7 @@ fn Script.take_turn(edit self, edit show: Show, edit rng: random.Rng) {
 fn rehearse(seed: Int, your_seed: Int, has_breaks: Bool) -> Script {
   var show = Show.new(seed, has_breaks), rng = random.new(your_seed), script = Script {}
   loop {
+    script.typed.add("/")
     var gambles = List<Text>()
     while not show.board.is_over() {
       if show.board.phase is :picking { script.give_clue(edit show, edit rng) }
@@ -528,7 +504,6 @@ fn rehearse(seed: Int, your_seed: Int, has_breaks: Bool) -> Script {
     if not show.has_rounds_left() { return script }
     show.start_next_round()
     while show.board.phase is :studying(_) { script.take_turn(edit show, edit rng) }
-    script.typed.push("")
   }
 }
 
@@ -540,7 +515,7 @@ test "in every round, the rivals move on their own views and the recap gives the
   set_time_limit(120s)
   has_breaks = each(false, true)
   script = rehearse(seed, your_seed, has_breaks)
-  output = transcript(script.typed, seed, has_breaks)
+  output = transcript(options_for(seed, has_breaks), script.typed)
   moves = output.lines().filter(line => {
     line.words().list() is ["Clue", _, "for", ..]
       | ["BZZT!", ..]
