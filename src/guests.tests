@@ -46,3 +46,8 @@ test "a space is refused as such, wherever it is" {
 
   expect parse(text) fails :has_spaces
 }
+
+test "a space in a guest is the reason given, whatever else is wrong" (before: Text, after: Text) {
+  reason = (parse("{before} {after}").name) catch e { "{e}" }
+  expect reason == "it has to be typed with commas and no spaces"
+}

@@ -1,5 +1,5 @@
-// These tests run the real main on a simulated machine. In show 7 you pick first, and the first
-// mystery creature is number 7, the Kipkin.
+// Tests of the whole program, by subject. In show 7 you pick first, and the first mystery creature
+// is number 7, the Kipkin.
 import codec
 import random
 import sha256
@@ -36,6 +36,8 @@ fn options_for(seed: Int, has_breaks: Bool) -> Text {
   if has_breaks { "--seed={seed} --study" } else { "--seed={seed}" }
 }
 
+// ---- Picking and buzzing ----
+
 test "a right answer wins the prize" with scenarios {
   output = transcript("--seed 7", "/voice/kipkin/")
   expect output.contains("Clue 1, for 10 points. You pick Voice: \"It sounds like a goose.\"\n")
@@ -57,6 +59,33 @@ test "when you and a rival buzz at once, the announced order decides" with scena
   expect output.contains("It's you and Otto at once, so the order decides.\nYou say \"Kipkin!\"")
   expect output.ends_with("Scores: You 8, Juno 0, Otto 0.\n")
 }
+
+test "a line that doesn't fit the question costs nothing" with scenarios {
+  output = transcript("--seed 7", "/7/wings/help/pages/notes/voice/lair/16/quit/7/")
+  expect output.contains("The buzzers are off") and output.contains("Type a trait, or help.")
+  expect output.contains("It isn't time to pick") and output.contains("That isn't a creature")
+  expect output.count("To pick ") == 2 and output.count("Your notes.") == 2
+  expect output.ends_with("You leave the studio. Scores: You 0, Juno 0, Otto 0.\n")
+}
+
+test "the first letter of the Quagster's name doesn't end the show" with scenarios {
+  output = transcript("--seed 7", "/voice/q/kipkin/")
+  expect output.contains("10  Quagster") and output.contains("That isn't a creature")
+  expect output.ends_with("You leave the studio. Scores: You 10, Juno 0, Otto 0.\n")
+}
+
+test "each question is printed before its answer is read" with scenarios {
+  scenarios.run(main, autostart: false, () => {
+    process = start_command("--seed 7")
+    expect becomes_true(1s, () => process.stdout().ends_with("Press Enter for round 1.\n"))
+    process.type_text("\n")
+    expect becomes_true(1s, () => process.stdout().ends_with("Lair or Gait?\n"))
+    process.type_text("quit\n")
+    expect process.wait_for_exit(1s) == 0
+  })
+}
+
+// ---- The recap ----
 
 test "the recap counts a rival's patience in the worth of a wait" with scenarios {
   var output = transcript("--seed 181", "////lair/pudibou/")
@@ -90,30 +119,27 @@ test "the recap says that you were already out, and that a rival was" with scena
   expect output.contains("Juno could have known at clue 3, but was already out.\n")
 }
 
-test "a line that doesn't fit the question costs nothing" with scenarios {
-  output = transcript("--seed 7", "/7/wings/help/pages/notes/voice/lair/16/quit/7/")
-  expect output.contains("The buzzers are off") and output.contains("Type a trait, or help.")
-  expect output.contains("It isn't time to pick") and output.contains("That isn't a creature")
-  expect output.count("To pick ") == 2 and output.count("Your notes.") == 2
-  expect output.ends_with("You leave the studio. Scores: You 0, Juno 0, Otto 0.\n")
+test "the recap says who wouldn't have known without the breaks" with scenarios {
+  output = transcript("--seed 61 --study", "///lair//gait woods///lair///10/quit/")
+  expect output.contains("""
+    You could have known at clue 5, but were already out.
+    Juno could have known once Blunadon was ruled out, but was already out.
+    Otto could have known at clue 6, and won the round.
+    Without the study breaks, Otto would still have had 2 suspects.
+    Juno gambled at 50%, rating a buzz at 0.5 points and a wait at 0.0.
+    """)
 }
 
-test "the first letter of the Quagster's name doesn't end the show" with scenarios {
-  output = transcript("--seed 7", "/voice/q/kipkin/")
-  expect output.contains("10  Quagster") and output.contains("That isn't a creature")
-  expect output.ends_with("You leave the studio. Scores: You 10, Juno 0, Otto 0.\n")
+// In round 5 you hold all of the Blunkin's pages, and a Skitling that glided would be just like it.
+test "you could have known if the only other suspect would be a double" with scenarios {
+  typed = "/coat////diet//////diet////////coat//////coat/////diet///////coat//quit/"
+  output = transcript("--seed 1223 --study", typed)
+  round = output.split_text("=== Round ").list()[5]
+  expect round.contains("You could have known at clue 3, but missed out.\n")
+  expect round.contains("  Marsh  1  Blunkin  moss  moths  kettle  spring  clocks  gliding  100%\n")
 }
 
-test "each question is printed before its answer is read" with scenarios {
-  scenarios.run(main, autostart: false, () => {
-    process = start_command("--seed 7")
-    expect becomes_true(1s, () => process.stdout().ends_with("Press Enter for round 1.\n"))
-    process.type_text("\n")
-    expect becomes_true(1s, () => process.stdout().ends_with("Lair or Gait?\n"))
-    process.type_text("quit\n")
-    expect process.wait_for_exit(1s) == 0
-  })
-}
+// ---- Study breaks ----
 
 test "a break shows your choices, and then your notes on the chapter you chose" with scenarios {
   output = transcript("--seed 2 --study", "//gait///lair peaks/notes/pages/")
@@ -163,6 +189,14 @@ test "if you won the round, only the rivals study" with scenarios {
     """)
 }
 
+test "if nobody won, all three study, and your second turn shows the new pages" with scenarios {
+  output = transcript("--seed 73 --study", "///voice//2/G P//")
+  expect output.contains("Study break: you, then Otto, then Juno, then you.\n")
+  expect output.contains("You study Gait in the Peaks.\n")
+  expect output.contains("  Gait      Peaks         all           Woods\n")
+  expect output.contains("You study Coat in the Marsh.\n")
+}
+
 test "a page that you can't take costs nothing, and only the prompt is repeated" with scenarios {
   tries = "coat woods/voice peaks/marsh coat/coat/7/pass/"
   output = transcript("--seed 78 --study", "///diet////" + tries)
@@ -194,25 +228,6 @@ test "a page can't be studied outside a break" with scenarios {
   expect output.contains("Study break") == has_breaks and output.contains("To study") == has_breaks
 }
 
-test "the recap says who wouldn't have known without the breaks" with scenarios {
-  output = transcript("--seed 61 --study", "///lair//gait woods///lair///10/quit/")
-  expect output.contains("""
-    You could have known at clue 5, but were already out.
-    Juno could have known once Blunadon was ruled out, but was already out.
-    Otto could have known at clue 6, and won the round.
-    Without the study breaks, Otto would still have had 2 suspects.
-    Juno gambled at 50%, rating a buzz at 0.5 points and a wait at 0.0.
-    """)
-}
-
-test "if nobody won, all three study, and your second turn shows the new pages" with scenarios {
-  output = transcript("--seed 73 --study", "///voice//2/G P//")
-  expect output.contains("Study break: you, then Otto, then Juno, then you.\n")
-  expect output.contains("You study Gait in the Peaks.\n")
-  expect output.contains("  Gait      Peaks         all           Woods\n")
-  expect output.contains("You study Coat in the Marsh.\n")
-}
-
 test "once you hold every page, you lose your turn without being asked" with scenarios {
   output = transcript("--seed 105 --study", "/1////coat/1////1////7////coat/4///4/")
   expect output.contains("Otto studies Diet in the Peaks.\n\nYou have no page left to take.\n")
@@ -220,59 +235,7 @@ test "once you hold every page, you lose your turn without being asked" with sce
   expect output.count("Study break: ") == 5 and output.contains("Final scores: ")
 }
 
-// Each has the options, what's typed, and the start of the SHA-256 of all that's printed.
-test "the owner's cases for study breaks are printed word for word" with scenarios {
-  (options, typed, digest) = each(
-    ("--seed 2 --study", "//gait///lair peaks/notes/pages//", "b39330b4803c"),
-    ("--seed 17 --study", "///voice/12/pages/", "81d93ece5f27"),
-    (
-      "--seed 78 --study",
-      "///diet////coat woods/voice peaks/marsh coat/coat/7/help/pass/",
-      "dc2710b18588",
-    ),
-    ("--seed 73 --study", "///voice//2/G P//", "a835c6e5613b"),
-    ("--seed 61 --study", "///lair//gait woods///lair///10/quit/", "323eba22c3af"),
-    (
-      "--seed 54 --study",
-      "/diet////gait/1/L P/////diet/14//lair woods///diet//3//diet//6///10///gait/5/",
-      "75e3811f5291",
-    ),
-    ("--seed 105 --study", "/1////coat/1////1////7////coat/4///4/", "ad3dde112327"),
-    ("--seed 71", "/coat//////coat/1/1/coat marsh/help/", "5534274e5f46"),
-  )
-
-  output = transcript(options, typed)
-  expect codec.hex(sha256.sha256(output)).starts_with(digest)
-}
-
-// As above, each ends with the start of the SHA-256 of all that the owner's case prints.
-test "the owner's cases for a guest are printed word for word" with scenarios {
-  (options, typed, digest) = each(
-    ("--seed 19 --guest Wuzzle,{six_words}", "//diet/wuz/quit/", "a04e330aadaf"),
-    (
-      "--seed 38 --guest Ace,fur,embers,kettle,fork,wells,hopping",
-      "//tail///quit/",
-      "5424485b7bee",
-    ),
-    ("--seed 1 --guest Wuzzle,{six_words}", "/WUZZLE/quit/", "94406d7e3d1f"),
-    (
-      "--seed 50 --study --guest Toffle,scales,moths,goose,spring,clocks,gliding",
-      "//tail////gait//6/coat peaks/voice peaks//tail///15/quit/",
-      "b09d8f5ecff0",
-    ),
-    (
-      "--seed 10 --guest McSquiggle,FUR,Fog,goose,Spring,WELLS,gliding",
-      "//tail////gait/4//tail//////tail/1///tail///2//tail////gait/mcs////tail/8/",
-      "a2b560f98942",
-    ),
-    ("--seed 7 --guest Buzzard,{six_words}", "/buzz/v/buzz/BUZZ/buzz kip/quit/", "6ee91c0bb304"),
-    ("--seed 7 --guest Tailspin,{six_words}", "/v/tail/buzz tail/quit/", "961f3accb576"),
-  )
-
-  result = run_with(options, typed)
-  expect result.exit_code == 0 and result.stderr == ""
-  expect codec.hex(sha256.sha256(result.stdout)).starts_with(digest)
-}
+// ---- Playing with a guest ----
 
 test "a guest is introduced once, and is then a creature like any other" with scenarios {
   output = transcript("--seed 19 --guest Wuzzle,{six_words}", "help///diet/wuz/")
@@ -283,6 +246,37 @@ test "a guest is introduced once, and is then a creature like any other" with sc
   expect output.contains("  15  Wuzzle      .       fog     .      fan     .     rolling\n")
   expect output.contains("You say \"Wuzzle!\"\nRight! You win 9 points.\n")
 }
+
+test "the start of two names costs nothing" with scenarios {
+  output = transcript("--seed 7 --guest Kipper,{six_words}", "/kip/voice/kip/kipk/")
+  expect output.contains("The buzzers are off")
+  expect output.count("Two names start that way. Type more letters, or a number.\n") == 1
+  expect output.ends_with("Scores: You 10, Juno 0, Otto 0.\n")
+}
+
+test "you can pick a trait, and then buzz on a guest of the same name" with scenarios {
+  output = transcript("--seed 7 --guest Voice,{six_words}", "/voice/voice/")
+  expect output.contains("You pick Voice: ") and output.contains("You say \"Voice!\"")
+}
+
+test "a word of the game costs nothing, though it starts the guest's name" with scenarios {
+  (name, word, reply) = each(
+    ("Buzzard", "buzz", "That isn't a creature"),
+    ("Pickle", "pick", "That isn't a creature"),
+    ("Tailspin", "tail", "It isn't time to pick"),
+  )
+
+  output = transcript("--seed 7 --guest {name},{six_words}", "/v/{word}/")
+  expect output.ends_with("Scores: You 0, Juno 0, Otto 0.\n") and output.contains(reply)
+}
+
+test "a fresh seed is drawn again if the guest would clash with its guide" {
+  for seed in [7, 7, 19, 7] { Random.below.answer_next(seed) }
+  expect fresh_seed(guests.parse("Kipkin,{six_words}")) == 19
+  expect fresh_seed(none) == 7
+}
+
+// ---- Refusing a command line ----
 
 test "a guest that can't be used is refused in one line, before the show starts" with scenarios {
   (guest, reason) = each(
@@ -332,11 +326,6 @@ test "stray words are put down to a guest with a space, a last comma or few word
     == refusal(no_spaces)
 }
 
-test "a space in a guest is the reason given, whatever else is wrong" (before: Text, after: Text) {
-  reason = (guests.parse("{before} {after}").name) catch e { "{e}" }
-  expect reason == "it has to be typed with commas and no spaces"
-}
-
 test "spaces aren't blamed for anything else" with scenarios {
   (options, reason) = each(
     ("stray", "it doesn't take any operands"),
@@ -351,60 +340,71 @@ test "spaces aren't blamed for anything else" with scenarios {
   expect run_with(options) == refusal(reason)
 }
 
-test "a fresh seed is drawn again if the guest would clash with its guide" {
-  for seed in [7, 7, 19, 7] { Random.below.answer_next(seed) }
-  expect fresh_seed(guests.parse("Kipkin,{six_words}")) == 19
-  expect fresh_seed(none) == 7
-}
+// ---- The owner's cases ----
 
-test "the start of two names costs nothing" with scenarios {
-  output = transcript("--seed 7 --guest Kipper,{six_words}", "/kip/voice/kip/kipk/")
-  expect output.contains("The buzzers are off")
-  expect output.count("Two names start that way. Type more letters, or a number.\n") == 1
-  expect output.ends_with("Scores: You 10, Juno 0, Otto 0.\n")
-}
-
-test "you can pick a trait, and then buzz on a guest of the same name" with scenarios {
-  output = transcript("--seed 7 --guest Voice,{six_words}", "/voice/voice/")
-  expect output.contains("You pick Voice: ") and output.contains("You say \"Voice!\"")
-}
-
-test "a word of the game costs nothing, though it starts the guest's name" with scenarios {
-  (name, word, reply) = each(
-    ("Buzzard", "buzz", "That isn't a creature"),
-    ("Pickle", "pick", "That isn't a creature"),
-    ("Tailspin", "tail", "It isn't time to pick"),
-  )
-
-  output = transcript("--seed 7 --guest {name},{six_words}", "/v/{word}/")
-  expect output.ends_with("Scores: You 0, Juno 0, Otto 0.\n") and output.contains(reply)
-}
-
-// In round 5 you hold all of the Blunkin's pages, and a Skitling that glided would be just like it.
-test "you could have known if the only other suspect would be a double" with scenarios {
-  typed = "/coat////diet//////diet////////coat//////coat/////diet///////coat//quit/"
-  output = transcript("--seed 1223 --study", typed)
-  round = output.split_text("=== Round ").list()[5]
-  expect round.contains("You could have known at clue 3, but missed out.\n")
-  expect round.contains("  Marsh  1  Blunkin  moss  moths  kettle  spring  clocks  gliding  100%\n")
-}
-
-test "the owner's cases for doubles are printed word for word" with scenarios {
-  (seed, typed, digest) = each(
+// Each row has the options, what's typed, and the start of the SHA-256 of all that's printed.
+test "the owner's cases are printed word for word" with scenarios {
+  (options, typed, digest) = each(
+    // Study breaks
+    ("--seed 2 --study", "//gait///lair peaks/notes/pages//", "b39330b4803c"),
+    ("--seed 17 --study", "///voice/12/pages/", "81d93ece5f27"),
     (
-      1223,
+      "--seed 78 --study",
+      "///diet////coat woods/voice peaks/marsh coat/coat/7/help/pass/",
+      "dc2710b18588",
+    ),
+    ("--seed 73 --study", "///voice//2/G P//", "a835c6e5613b"),
+    ("--seed 61 --study", "///lair//gait woods///lair///10/quit/", "323eba22c3af"),
+    (
+      "--seed 54 --study",
+      "/diet////gait/1/L P/////diet/14//lair woods///diet//3//diet//6///10///gait/5/",
+      "75e3811f5291",
+    ),
+    ("--seed 105 --study", "/1////coat/1////1////7////coat/4///4/", "ad3dde112327"),
+    ("--seed 71", "/coat//////coat/1/1/coat marsh/help/", "5534274e5f46"),
+    // Doubles
+    (
+      "--seed 1223 --study",
       "/coat////diet//////diet////////coat//////coat/////diet///////coat//quit/",
       "4224ee393cb6",
     ),
-    (322, "/coat////voice///////voice//////coat///////coat/////////quit/", "8a49d2a2707f"),
-    (309, "//coat//////coat////////coat///////coat///////coat/////diet//quit/", "c4a50d38bc29"),
-    (444, "/coat/////////diet/////diet////coat////voice///quit/", "dccde8345129"),
+    (
+      "--seed 322 --study",
+      "/coat////voice///////voice//////coat///////coat/////////quit/",
+      "8a49d2a2707f",
+    ),
+    (
+      "--seed 309 --study",
+      "//coat//////coat////////coat///////coat///////coat/////diet//quit/",
+      "c4a50d38bc29",
+    ),
+    ("--seed 444 --study", "/coat/////////diet/////diet////coat////voice///quit/", "dccde8345129"),
+    // A guest
+    ("--seed 19 --guest Wuzzle,{six_words}", "//diet/wuz/quit/", "a04e330aadaf"),
+    (
+      "--seed 38 --guest Ace,fur,embers,kettle,fork,wells,hopping",
+      "//tail///quit/",
+      "5424485b7bee",
+    ),
+    ("--seed 1 --guest Wuzzle,{six_words}", "/WUZZLE/quit/", "94406d7e3d1f"),
+    (
+      "--seed 50 --study --guest Toffle,scales,moths,goose,spring,clocks,gliding",
+      "//tail////gait//6/coat peaks/voice peaks//tail///15/quit/",
+      "b09d8f5ecff0",
+    ),
+    (
+      "--seed 10 --guest McSquiggle,FUR,Fog,goose,Spring,WELLS,gliding",
+      "//tail////gait/4//tail//////tail/1///tail///2//tail////gait/mcs////tail/8/",
+      "a2b560f98942",
+    ),
+    ("--seed 7 --guest Buzzard,{six_words}", "/buzz/v/buzz/BUZZ/buzz kip/quit/", "6ee91c0bb304"),
+    ("--seed 7 --guest Tailspin,{six_words}", "/v/tail/buzz tail/quit/", "961f3accb576"),
   )
 
-  result = run_with("--seed {seed} --study", typed)
-  expect result.exit_code == 0 and result.stderr == ""
-  expect codec.hex(sha256.sha256(result.stdout)).starts_with(digest)
+  expect codec.hex(sha256.sha256(transcript(options, typed))).starts_with(digest)
 }
+
+// ---- Whole shows ----
 
 // Adds up what the host said that this contestant won and lost.
 fn announced_points(output: Str, name: Str) -> Int {
