@@ -287,6 +287,7 @@ test "a guest that can't be used is refused in one line, before the show starts"
     ("Wuzzle,fog,moss,gong,fan,boots,rolling", "the Coat has to be fur, scales or moss"),
     ("R2D2,{six_words}", "the name has to be 3 to 10 letters from A to Z"),
     ("Quit,{six_words}", "the name is one of the game's commands, so you couldn't buzz with it"),
+    ("Notes,{six_words}", "the name is one of the game's commands, so you couldn't buzz with it"),
     ("kipkin,{six_words}", "this seed has another creature with the same name"),
     (
       "Wuzzle,scales,fog,goose,spring,clocks,hopping",
@@ -295,6 +296,11 @@ test "a guest that can't be used is refused in one line, before the show starts"
   )
 
   expect run_with("--seed 7 --guest {guest}") == refusal("--guest: {reason}")
+}
+
+test "the README's Wuzzle is refused in a show that has a creature just like it" with scenarios {
+  expect run_with("--seed 5 --guest Wuzzle,{six_words}")
+    == refusal("--guest: this seed has another creature with the same six traits")
 }
 
 const no_spaces = "--guest: it has to be typed with commas and no spaces"
@@ -331,6 +337,7 @@ test "spaces aren't blamed for anything else" with scenarios {
     ("stray", "it doesn't take any operands"),
     ("-- --guest Wuzzle, moss", "it doesn't take any operands"),
     ("--guest Wuzzle,{six_words} stray", "it doesn't take any operands"),
+    ("--seed 7 --guest Wuzzle,{six_words} 7", "it doesn't take any operands"),
     ("--guest R2D2,{six_words},fur stray", "it doesn't take any operands"),
     ("--guest Wuzzle, moss --quick", "unknown option --quick"),
     ("--guest Wuzzle,", "--guest: {guests.Mistake.wrong_count}"),
@@ -345,7 +352,19 @@ test "spaces aren't blamed for anything else" with scenarios {
 // Each row has the options, what's typed, and the start of the SHA-256 of all that's printed.
 test "the owner's cases are printed word for word" with scenarios {
   (options, typed, digest) = each(
-    // Study breaks
+    // A buzz on an earlier answer
+    ("--seed 1", "/2//coat/2/quit/", "ead49f365b0f"),
+    // A repeated pick, and a last pick that's made for you
+    ("--seed 2", "//tail/coat/////diet//lair///quit/", "1709e2a2d1ce"),
+    // A shared trophy
+    (
+      "--seed 87",
+      "///diet/2///diet/4//diet////voice/7////diet//////diet/5//diet////voice/10/",
+      "4b8a60c4281e",
+    ),
+    // A rival with no page left
+    ("--seed 5 --study", "/coat////voice//////7//1//coat/5//2//4/", "50b2ad8bff3a"),
+    // The other rules of study breaks
     ("--seed 2 --study", "//gait///lair peaks/notes/pages//", "b39330b4803c"),
     ("--seed 17 --study", "///voice/12/pages/", "81d93ece5f27"),
     (
@@ -379,7 +398,9 @@ test "the owner's cases are printed word for word" with scenarios {
       "c4a50d38bc29",
     ),
     ("--seed 444 --study", "/coat/////////diet/////diet////coat////voice///quit/", "dccde8345129"),
-    // A guest
+    // The start of two names
+    ("--seed 7 --guest Kipper,{six_words}", "/kip/voice/kip/kipk/quit/", "de0f2df4ab1b"),
+    // The other rules of a guest
     ("--seed 19 --guest Wuzzle,{six_words}", "//diet/wuz/quit/", "a04e330aadaf"),
     (
       "--seed 38 --guest Ace,fur,embers,kettle,fork,wells,hopping",
