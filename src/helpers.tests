@@ -17,16 +17,6 @@ pub fn after_clues(seed: Int, traits: [Trait]) -> Show {
   show
 }
 
-// Returns the mystery creature, by letting a copy of the round run out.
-pub fn mystery_of(take show: Show) -> Int {
-  while not show.board.is_over() {
-    if show.board.phase is :picking { _ = show.reveal(show.board.hidden_traits()[0]) }
-    _ = show.settle([none, none, none])
-  }
-
-  show.answer()
-}
-
 // Returns the view that this contestant would have if they had gained a whole chapter, and these
 // other pages.
 pub fn after_studying(show: Show, seat: Seat, chapter: Chapter, others: [Page]) -> View {

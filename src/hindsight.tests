@@ -1,6 +1,7 @@
 import ./board { Guesses }
 import ./guide { chapter_of }
-import ./helpers { after_clues, after_studying, mystery_of }
+import ./helpers { after_clues, after_studying }
+import ./playouts { mystery_of, play_by_plan }
 import ./seats { Seat }
 import ./show { Show }
 
@@ -35,21 +36,6 @@ test "rewinding takes back the win, the penalty and the pick" {
   expect rewind(show.view(:juno), 0).board == Show.new(7).board
 }
 
-// Plays out a round with these buzzes and then none. Returns the view at each of its moments.
-fn watch_round(edit show: Show, seat: Seat, take buzzes: List<Guesses>) -> List<View> {
-  var seen: List<View> = [show.view(seat)]
-  while not show.board.is_over() {
-    if show.board.phase is :picking {
-      _ = show.reveal(show.board.hidden_traits()[0])
-      seen.push(show.view(seat))
-    }
-
-    if show.settle(buzzes.pop() else [none; 3]) is :wrong(_) { seen.push(show.view(seat)) }
-  }
-
-  seen
-}
-
 test "a finished round rewinds to just what was seen at each moment" (
   seed: Int,
   seat: Seat,
@@ -57,8 +43,8 @@ test "a finished round rewinds to just what was seen at each moment" (
 ) {
   var show = Show.new(seed)
   for buzzes in rounds {
-    for moment, seen in watch_round(edit show, seat, buzzes) {
-      expect rewind(show.view(seat), moment) == seen
+    for moment, then in play_by_plan(edit show, buzzes) {
+      expect rewind(show.view(seat), moment) == then.view(seat)
     }
 
     show.start_next_round()

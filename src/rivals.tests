@@ -1,7 +1,8 @@
 import ./board { Buzz, Guesses }
 import ./breaks { TakenPage }
 import ./guide { Chapter, guest_creature }
-import ./helpers { after_clues, beside_a_near_double, mystery_of }
+import ./helpers { after_clues, beside_a_near_double }
+import ./playouts { mystery_of }
 import ./show { Show }
 
 test "a rival buzzes when sure, and never on a creature that's crossed off" (

@@ -1,3 +1,5 @@
+import ./playouts { play_by_plan, play_in_silence }
+
 const silence: Guesses = [none, none, none]
 
 // Returns a show in which you have just picked the first clue, so the order is Juno, Otto, you.
@@ -75,14 +77,6 @@ test "rounds with no buzz use every clue, and pass on the opening pick" (seed: I
   expect Seat.all.all(seat => openers.count(opener => opener == seat) == 2)
 }
 
-// Plays out the round with these buzzes, and then none.
-fn Show.finish_round(edit self, take buzzes: List<Guesses>) {
-  while not @board.is_over() {
-    if @board.phase is :picking { _ = @reveal(@board.hidden_traits()[0]) }
-    _ = @settle(buzzes.pop() else silence)
-  }
-}
-
 fn pages_of(deal: Deal, seat: Seat) -> List<Page> {
   pages.all_pages().filter(page => deal.holds(seat, page.chapter, page.trait))
 }
@@ -93,7 +87,7 @@ data RoundPlan { buzzes: List<Guesses>, winner: Seat?, choices: [u8; 4] }
 fn Show.play_until_break(edit self, plan: RoundPlan) {
   var winning: Guesses = silence
   if plan.winner is some(seat) { winning[Int(seat)] = @mystery }
-  @finish_round([winning] + plan.buzzes)
+  _ = play_by_plan(edit self, plan.buzzes + [winning])
 }
 
 fn Show.finish_break(edit self, plan: RoundPlan) {
@@ -145,7 +139,7 @@ test "studying changes neither the guide, the first pages, the openers nor the m
   var plain = Show.new(seed), studied = Show.new(seed, has_breaks: true)
   expect studied.guide == plain.guide and studied.board == plain.board
   for plan in plans {
-    plain.finish_round([])
+    play_in_silence(edit plain)
     plain.start_next_round()
     studied.play_until_break(plan)
     studied.start_next_round()
@@ -154,13 +148,13 @@ test "studying changes neither the guide, the first pages, the openers nor the m
     expect studied.mystery == plain.mystery and studied.board.picker == plain.board.picker
   }
 
-  studied.finish_round([])
+  play_in_silence(edit studied)
   expect Seat.all.all(seat => studied.view(seat).is_suspect(plain.mystery))
 }
 
 test "a turn is lost if the only page that someone lacks has been taken in this break" {
   var show = Show.new(7, has_breaks: true)
-  show.finish_round([])
+  play_in_silence(edit show)
   show.start_next_round()
   expect show.study_break().turns == [:juno, :otto, :you]
 
@@ -192,9 +186,9 @@ test "a guest changes neither the first pages, the openers nor the mysteries" (
   loop {
     expect hosted.mystery == plain.mystery and hosted.board.picker == plain.board.picker
     if not plain.has_rounds_left() { break }
-    plain.finish_round([])
+    play_in_silence(edit plain)
     plain.start_next_round()
-    hosted.finish_round([])
+    play_in_silence(edit hosted)
     hosted.start_next_round()
     hosted.finish_break(RoundPlan { buzzes: [], winner: none, choices: [0; 4] })
   }

@@ -1,7 +1,8 @@
 import ./board { Buzz, Clue }
 import ./guide { Chapter, guest_creature }
-import ./helpers { after_clues, after_studying, beside_a_near_double, kipkin, mystery_of }
+import ./helpers { after_clues, after_studying, beside_a_near_double, kipkin }
 import ./pages { Page }
+import ./playouts { mystery_of }
 
 test "the suspects are those that match the mystery on every clue that was studied" (
   seed: Int,
