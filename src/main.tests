@@ -4,11 +4,10 @@ import codec
 import random
 import sha256
 import server/scenarios { CommandResult, becomes_true, run_command, start_command }
-import ./board { Guesses }
-import ./guide { creature_count }
+import ./guide { Creature, Trait, creature_count }
 import ./helpers { six_words }
-import ./narration
-import ./screens
+import ./playouts { Player, play_with_rivals }
+import ./view { View }
 
 // Runs the real main on a simulated machine. In what's typed, each slash is a press of Enter.
 fn run_with(options: Str, typed: Str = "") -> CommandResult {
@@ -451,57 +450,34 @@ test "whatever you play, the show ends with the scores that were announced" with
   expect output.lines().all(line => line.size <= 80)
 }
 
-// What you type in a show, and the lines that it should print about everyone's moves.
-data Script { typed: Text = "", printed: List<Text> = [] }
+// Moves at random, and keeps what you'd type to make those moves.
+data RandomPlayer { rng: random.Rng, typed: Text = "" }
 
-fn Script.give_clue(edit self, edit show: Show, edit rng: random.Rng) {
-  picker = show.board.picker
-  hidden = show.board.hidden_traits()
-  trait = if picker is :you {
-    hidden[rng.below(hidden.size)]
-  } else {
-    rivals.pick(show.view(picker))
+RandomPlayer is Player {
+  fn pick(edit self, view: View) -> Trait {
+    hidden = view.board.hidden_traits()
+    trait = hidden[@rng.below(hidden.size)]
+    if hidden.size > 1 { @typed.add("{trait.name}/") }
+    trait
   }
 
-  if picker is :you and hidden.size > 1 { @typed.add("{trait.name}/") }
-  clue = show.reveal(trait)
-  @printed.push(narration.clue(clue, show.board))
-}
-
-// Returns what the recap should say, if a rival answers without being sure.
-fn Script.open_buzzers(edit self, edit show: Show, edit rng: random.Rng) -> Text? {
-  views = Seat.all.map(seat => show.view(seat))
-  before = show.board
-  var guesses: Guesses = [none; 3]
-  for seat in before.order() {
-    if seat is not :you {
-      guesses[Int(seat)] = rivals.guess(views[Int(seat)])
-    } else if rng.below(5) == 0 {
-      creature = rng.below(creature_count)
-      guesses[Int(seat)] = creature
-      @typed.add("{creature + 1}/")
-    } else {
+  fn guess(edit self, _view: View) -> Creature? {
+    if @rng.below(5) != 0 {
       @typed.add("/")
+      return none
     }
+
+    creature = @rng.below(creature_count)
+    @typed.add("{creature + 1}/")
+    creature
   }
-
-  :right(buzz) | :wrong(buzz) = show.settle(guesses) else return none
-  @printed.extend(
-    narration.buzzes(before, guesses, buzz, show.guide.names).lines().map(line => copy line)
-  )
-
-  view = views[Int(buzz.seat)]
-  if buzz.seat is :you or view.suspects().size == 1 { return none }
-  dilemma = rivals.weigh(view)
-  "{buzz.seat.title} gambled at {screens.percent(dilemma.lead.chance)}, rating a buzz at "
-    + "{dilemma.if_buzzing.to_fixed(1)} points and a wait at {dilemma.if_waiting.to_fixed(1)}."
 }
 
 // You take any open page, and a rival is asked with nothing but the board.
-fn Script.take_turn(edit self, edit show: Show, edit rng: random.Rng) {
+fn RandomPlayer.take_turn(edit self, edit show: Show) {
   study_break = show.study_break()
   open = study_break.open_pages(show.board.deal)
-  if study_break.student() is :you and rng.choice(open) is some(page) {
+  if study_break.student() is :you and @rng.choice(open) is some(page) {
     @typed.add("{page.trait.name} {page.chapter.name}/")
     show.study(page)
   } else {
@@ -509,22 +485,20 @@ fn Script.take_turn(edit self, edit show: Show, edit rng: random.Rng) {
   }
 }
 
-// Plays a whole show without game.stet or recap.stet. You move at random, and each rival is asked
-// with nothing but their own view.
-fn rehearse(seed: Int, your_seed: Int, has_breaks: Bool) -> Script {
-  var show = Show.new(seed, has_breaks), rng = random.new(your_seed), script = Script {}
-  loop {
-    script.typed.add("/")
-    var gambles = List<Text>()
-    while not show.board.is_over() {
-      if show.board.phase is :picking { script.give_clue(edit show, edit rng) }
-      if script.open_buzzers(edit show, edit rng) is some(gamble) { gambles.push(gamble) }
-    }
+// What you type in a show, and what it should print about everyone's moves.
+data Script { typed: Text, printed: List<Text> }
 
-    script.printed.append(gambles)
-    if not show.has_rounds_left() { return script }
+// Plays a whole show without game.stet or recap.stet.
+fn rehearse(seed: Int, your_seed: Int, has_breaks: Bool) -> Script {
+  var show = Show.new(seed, has_breaks), you = RandomPlayer { rng: random.new(your_seed) }
+  var printed = List<Text>()
+  loop {
+    you.typed.add("/")
+    round = play_with_rivals(edit show, edit you)
+    printed += round.announcements + round.gambles.map(gamble => gamble.recap_line())
+    if not show.has_rounds_left() { return Script { typed: you.typed, printed } }
     show.start_next_round()
-    while show.board.phase is :studying(_) { script.take_turn(edit show, edit rng) }
+    while show.board.phase is :studying(_) { you.take_turn(edit show) }
   }
 }
 
@@ -544,6 +518,6 @@ test "in every round, the rivals move on their own views and the recap gives the
       | [_, "gambled", ..]
   })
 
-  expect moves.map(line => copy line) == script.printed
+  expect moves.join("\n") == script.printed.join("\n")
   expect output.contains("Final scores: ")
 }

@@ -1,7 +1,6 @@
-import ./board { Guesses }
 import ./guide { Trait }
 import ./helpers { after_clues }
-import ./rivals { Dilemma }
+import ./playouts { Player, play_with_rivals }
 
 // In show 7 the mystery creature is Kipkin (6). Voice and Diet leave you with it and Snoropod (10).
 test "the recap follows the round, and says when each could have known" {
@@ -43,29 +42,15 @@ test "the recap says so if someone's pages could never have settled it" (seed: I
     == (show.view(seat).suspects().size > 1)
 }
 
-// Plays out a round, and returns what the rivals were thinking at the time of each gamble. They
-// decide for themselves, and you make these guesses in turn and then wait.
-fn play_round(edit show: Show, take your_guesses: List<Creature?>) -> List<(Seat, Dilemma)> {
-  var thoughts = List<(Seat, Dilemma)>()
-  while not show.board.is_over() {
-    if show.board.phase is :picking { _ = show.reveal(rivals.pick(show.view(show.board.picker))) }
+// Picks as a rival would, makes these guesses in turn, and then waits.
+data Guesser { guesses: List<Creature?> }
 
-    views = Seat.all.map(seat => show.view(seat))
-    var guesses: Guesses = [none; 3]
-    for seat in show.board.order() {
-      guesses[Int(seat)] = match seat {
-        :you => if your_guesses.is_empty() { none } else { your_guesses.remove(0) }
-        :juno | :otto => rivals.guess(views[Int(seat)])
-      }
-    }
+Guesser is Player {
+  fn pick(edit self, view: View) -> Trait { rivals.pick(view) }
 
-    if show.settle(guesses) is :right(buzz) | :wrong(buzz) and buzz.seat is not :you {
-      view = views[Int(buzz.seat)]
-      if view.suspects().size > 1 { thoughts.push((buzz.seat, rivals.weigh(view))) }
-    }
+  fn guess(edit self, _view: View) -> Creature? {
+    if @guesses.is_empty() { none } else { @guesses.remove(0) }
   }
-
-  thoughts
 }
 
 test "the recap gives the figures behind each gamble, and they never favor waiting" (
@@ -75,16 +60,13 @@ test "the recap gives the figures behind each gamble, and they never favor waiti
   set_time_limit(120s)
   var show = Show.new(seed)
   for guesses in your_guesses {
-    thoughts = play_round(edit show, guesses)
-    expect thoughts.all(((_, dilemma)) => dilemma.if_buzzing > dilemma.if_waiting)
-
+    var you = Guesser { guesses }
+    gambled = play_with_rivals(edit show, edit you).gambles
     recap = describe(show)
-    expect recap.count("gambled") == thoughts.size
-    for (seat, dilemma) in thoughts {
-      expect recap.contains(
-        "{seat.title} gambled at {screens.percent(dilemma.lead.chance)}, rating a buzz at "
-          + "{dilemma.if_buzzing.to_fixed(1)} points and a wait at {dilemma.if_waiting.to_fixed(1)}."
-      )
+    expect recap.count("gambled") == gambled.size
+    for gamble in gambled {
+      expect gamble.dilemma.if_buzzing > gamble.dilemma.if_waiting
+      expect recap.contains(gamble.recap_line())
     }
 
     show.start_next_round()

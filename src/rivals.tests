@@ -1,8 +1,8 @@
-import ./board { Buzz, Guesses }
+import ./board { Buzz }
 import ./breaks { TakenPage }
 import ./guide { Chapter, guest_creature }
 import ./helpers { after_clues, beside_a_near_double }
-import ./playouts { mystery_of }
+import ./playouts { Player, mystery_of, play_with_rivals }
 import ./show { Show }
 
 test "a rival buzzes when sure, and never on a creature that's crossed off" (
@@ -114,46 +114,36 @@ test "a rival counts a page that was just gained, and passes over one that was j
   expect pages_wanted(:you, board)[0] == "Diet Peaks"
 }
 
-// Ways for a test to play your seat.
-type Style = like_a_rival | picks_blindly | waits_until_sure | buzzes_at_once
+// Careless ways to play your seat. Each is like a rival but for one fault.
+type Style = picks_blindly | waits_until_sure | buzzes_at_once
 
-fn pick_in(style: Style, view: View) -> Trait {
-  if view.seat is :you and style is :picks_blindly { return view.board.hidden_traits()[0] }
-  pick(view)
-}
+Style is Player {
+  fn pick(edit self, view: View) -> Trait {
+    if self is :picks_blindly { view.board.hidden_traits()[0] } else { pick(view) }
+  }
 
-fn guess_in(style: Style, view: View) -> Creature? {
-  if view.seat is not :you { return guess(view) }
-  match style {
-    :like_a_rival | :picks_blindly => guess(view)
-    :waits_until_sure => if view.suspects() is [only] { only } else { none }
-    :buzzes_at_once => view.best_lead().creature
+  fn guess(edit self, view: View) -> Creature? {
+    match self {
+      :picks_blindly => guess(view)
+      :waits_until_sure => if view.suspects() is [only] { only } else { none }
+      :buzzes_at_once => view.best_lead().creature
+    }
   }
 }
 
-fn play(seed: Int, style: Style) -> Show {
+fn play_show(seed: Int, take style: Style) -> Show {
   var show = Show.new(seed)
   loop {
-    match show.board.phase {
-      :studying(_) => panic("this show has no breaks")
-      :picking => _ = show.reveal(pick_in(style, show.view(show.board.picker)))
-      :buzzing => {
-        var guesses: Guesses = [none; 3]
-        for seat in show.board.order() { guesses[Int(seat)] = guess_in(style, show.view(seat)) }
-        _ = show.settle(guesses)
-      }
-      :won(_) | :unclaimed => {
-        if not show.has_rounds_left() { return show }
-        show.start_next_round()
-      }
-    }
+    _ = play_with_rivals(edit show, edit style)
+    if not show.has_rounds_left() { return show }
+    show.start_next_round()
   }
 }
 
 test "over many shows, both rivals beat careless play" {
   set_time_limit(120s)
   style = each(Style.picks_blindly, Style.waits_until_sure, Style.buzzes_at_once)
-  shows = List.filled_by(60, seed => play(seed, style))
+  shows = List.filled_by(60, seed => play_show(seed, style))
   totals = Seat.all.map(seat => shows.sum(show => show.board.score(seat)))
   expect totals[0] < totals[1] and totals[0] < totals[2]
 }
