@@ -43,9 +43,8 @@ pub fn parse(text: Str) -> Guest {
   Guest { name, profile }
 }
 
-// A shell cuts a guest short at a space, and passes the rest as stray words. Returns whether spaces
-// are to blame, given that the command line has this guest and some stray words.
-pub fn was_typed_with_spaces(text: Str) -> Bool {
+// Returns whether a command line's stray words are likely to be the rest of this guest.
+pub fn explains_stray_words(text: Str) -> Bool {
   text.has(' ') or text.ends_with(",") or text.split(',').count() < 1 + trait_count
 }
 

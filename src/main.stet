@@ -28,25 +28,26 @@ claim before Show.study(show, page) {
 }
 
 // Fingers on the Buzzer: a quiz duel about invented creatures.
-data Options {
-  seed: Int?,   // replay the show with this number
+data Options<Seed> {
+  seed: Seed?,  // replay the show with this number
   study: Bool,  // between rounds, all but the round's winner study more pages
   // make creature 15 your own: a name of 3 to 10 letters, then its Coat, Diet, Voice, Tail, Lair
   // and Gait, with commas and no spaces, as in Wuzzle,moss,fog,gong,fan,boots,rolling
   guest: Text?,
 }
 
-Options is cli.Cli { seed as "--seed NUMBER", guest as "--guest GUEST" }
+Options<Seed: cli.Cli> is cli.Cli { seed as "--seed NUMBER", guest as "--guest GUEST" }
 
-// The same options with room for stray words, to find the guest in a command line that has some.
-data LooseOptions { seed: Text?, study: Bool, guest: Text?, strays: List<Text> }
+// Finds the guest in a command line that's refused for its stray words. The seed is left as text,
+// so that a bad one can't get in the way.
+data WithStrays { options: Options<Text>, strays: List<Text> }
 
-LooseOptions is cli.Cli { strays as "WORD" }
+WithStrays is cli.Cli { strays as "WORD" }
 
 fn main() -> u8 {
-  options = cli.read<Options>("buzzer") catch e { return refuse_options(e) }
-  run(options) catch e {
+  run(read_options()) catch e {
     return match e {
+      cli.Error(error) => cli.report(error)
       guests.Mistake(mistake) => refuse_guest("{mistake}")
       Clash(clash) => refuse_guest("{clash}")
       io.Error(reason) => io.report(1, "buzzer: {reason}")
@@ -56,7 +57,20 @@ fn main() -> u8 {
   0
 }
 
-fn run(options: Options) {
+fn read_options() -> Options<Int> {
+  cli.read<Options<Int>>("buzzer") catch error {
+    // A shell cuts a guest short at a space, and passes the rest as stray words.
+    if error.reason is :no_operands
+        and cli.given<WithStrays>().options.guest is some(text)
+        and guests.explains_stray_words(text) {
+      fail guests.Mistake.has_spaces
+    }
+
+    fail error
+  }
+}
+
+fn run(options: Options<Int>) {
   // The show that's played has the guest that was given.
   claim before game.play_show(show, _) {
     if options.guest is some(text) { show.guide.has_guest(guests.parse(text)) }
@@ -73,21 +87,6 @@ fn fresh_seed(guest: Guest?) -> Int {
     _ = Show.new(seed, guest: guest) catch Clash(_) { continue }
     return seed
   }
-}
-
-fn refuse_options(error: cli.Error) -> u8 {
-  if error.reason is :no_operands
-      and loose_guest() is some(text)
-      and guests.was_typed_with_spaces(text) {
-    return refuse_guest("{guests.Mistake.has_spaces}")
-  }
-
-  cli.report(error)
-}
-
-fn loose_guest() -> Text? {
-  loose = cli.read<LooseOptions>("buzzer") catch cli.Error(_) { return none }
-  loose.guest
 }
 
 fn refuse_guest(reason: LogLine) -> u8 { cli.report(cli.invalid("buzzer", "--guest: {reason}")) }
