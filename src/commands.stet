@@ -21,11 +21,8 @@ const shortest_name = 3
 pub fn parse(line: Str, names: [Text], is_buzzing: Bool = false) -> Command {
   lower = line.lower_ascii()
   match lower.words().list() {
-    [] | ["wait"] | ["pass"] => :wait
-    ["notes"] => :notes
-    ["pages"] => :pages
-    ["help"] | ["?"] => :help
-    ["quit"] => :quit
+    [] => :wait
+    [word] if named(word) is some(command) => command
     ["pick", word] => parse_pick(word) else :unknown
     ["buzz", word] => parse_buzz(word, names) else :unknown
     [word] if is_reserved(word, names) => parse_pick(word) else :unknown
@@ -34,6 +31,16 @@ pub fn parse(line: Str, names: [Text], is_buzzing: Bool = false) -> Command {
     [trait, chapter] => parse_study(trait, chapter) else :unknown
     else => :unknown
   }
+}
+
+// Returns the command that this lowercase word always means, whatever the creatures are called.
+pub table named(word: Str) -> Command? {
+  "wait" or "pass" => :wait
+  "notes"          => :notes
+  "pages"          => :pages
+  "help" or "?"    => :help
+  "quit"           => :quit
+  else             => none
 }
 
 // Whoever types one of the game's own words in full doesn't mean the start of a guest's name.

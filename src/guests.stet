@@ -36,7 +36,8 @@ pub fn parse(text: Str) -> Guest {
     fail Mistake.bad_name
   }
 
-  if commands.parse(name, [name], is_buzzing: true) is not :buzz(_) { fail Mistake.name_is_command }
+  // Typing such a name would run the command, and never buzz on the guest.
+  if commands.named(name.lower_ascii()) is not none { fail Mistake.name_is_command }
 
   var profile: Profile = [0; trait_count]
   for at, trait in Trait.all { profile[at] = parse_value(trait, parts[1 + at]) }
