@@ -19,14 +19,14 @@ pub type Refusal = held_already | taken_by(Seat)
 
 // Returns why this page can't be taken in the present turn, or none if it can.
 pub fn StudyBreak.refusal(self, deal: Deal, page: Page) -> Refusal? {
-  if deal.holds(@student(), page.chapter, page.trait) { return :held_already }
+  if deal.holds(@student(), page) { return :held_already }
   earlier = try @taken.first_where(taken => taken.page == page)
   :taken_by(earlier.seat)
 }
 
 // The student doesn't hold the page, and nobody has taken it in this break.
 pub spec fn is_open(study_break: StudyBreak, deal: Deal, page: Page) -> Bool {
-  not deal.holds(study_break.turns[0], page.chapter, page.trait)
+  not deal.holds(study_break.turns[0], page)
     and every taken in study_break.taken { taken.page != page }
 }
 

@@ -41,26 +41,24 @@ pub fn Deal.shuffle(edit rng: random.Rng) -> Deal {
   Deal { held }
 }
 
-pub fn Deal.holds(self, seat: Seat, chapter: Chapter, trait: Trait) -> Bool {
-  @held[Int(seat)][Int(trait)][Int(chapter)]
+pub fn Deal.holds(self, seat: Seat, page: Page) -> Bool {
+  @held[Int(seat)][Int(page.trait)][Int(page.chapter)]
 }
 
 pub fn Deal.page_count(self, seat: Seat, trait: Trait) -> Int {
-  Chapter.all.count(chapter => @holds(seat, chapter, trait))
+  Chapter.all.count(chapter => @holds(seat, Page { trait, chapter }))
 }
 
 pub fn Deal.add(edit self, seat: Seat, page: Page) {
-  claim every holder: Seat, chapter: Chapter, trait: Trait {
-    @holds(holder, chapter, trait)
-      == ((old self).holds(holder, chapter, trait)
-        or (holder == seat and chapter == page.chapter and trait == page.trait))
+  claim every holder: Seat, other: Page {
+    @holds(holder, other) == ((old self).holds(holder, other) or (holder == seat and other == page))
   }
 
   @held[Int(seat)][Int(page.trait)][Int(page.chapter)] = true
 }
 
 pub fn Deal.has_studied(self, seat: Seat, creature: Creature, trait: Trait) -> Bool {
-  @holds(seat, chapter_of(creature), trait)
+  @holds(seat, Page { trait, chapter: chapter_of(creature) })
 }
 
 // The part of the guide that one contestant has read.

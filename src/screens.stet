@@ -2,7 +2,7 @@
 import unicode
 import ./board { Board }
 import ./guide { Chapter, Creature, Guide, Trait, chapter_of, creature_count }
-import ./pages { Deal }
+import ./pages { Deal, Page }
 import ./seats { Seat }
 import ./view { View }
 
@@ -87,7 +87,7 @@ pub fn pages(deal: Deal, traits: [Trait]) -> Text {
 }
 
 fn chapters_held(deal: Deal, seat: Seat, trait: Trait) -> Text {
-  held = Chapter.all.filter(chapter => deal.holds(seat, chapter, trait))
+  held = Chapter.all.filter(chapter => deal.holds(seat, Page { trait, chapter }))
   if held.is_empty() { return "." }
   if held.size == Chapter.all.size { return "all" }
   held.map(chapter => chapter.title).join(", ")

@@ -2,7 +2,7 @@
 import random
 import ./board { Board, Buzz, Clue, Event, Guesses, Phase, penalty }
 import ./breaks { StudyBreak, TakenPage }
-import ./guide { Chapter, Creature, Guest, Guide, Trait, agree_but_for_guest, creature_count }
+import ./guide { Creature, Guest, Guide, Trait, agree_but_for_guest, creature_count }
 import ./pages { Deal, Notes, Page }
 import ./seats { Seat }
 import ./view { View }
@@ -280,10 +280,9 @@ pub fn Show.study(edit self, page: Page?) {
   spec before = (old self).study_break()
 
   // The student gains that page, and nobody gains or loses any other.
-  claim every seat: Seat, chapter: Chapter, trait: Trait {
-    @board.deal.holds(seat, chapter, trait)
-      == ((old @board.deal).holds(seat, chapter, trait)
-        or (seat == before.turns[0] and page == Page { trait, chapter }))
+  claim every seat: Seat, other: Page {
+    @board.deal.holds(seat, other)
+      == ((old @board.deal).holds(seat, other) or (seat == before.turns[0] and page == other))
   }
 
   // The turn is used up, and its page is remembered until the break is over.

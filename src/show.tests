@@ -78,7 +78,7 @@ test "rounds with no buzz use every clue, and pass on the opening pick" (seed: I
 }
 
 fn pages_of(deal: Deal, seat: Seat) -> List<Page> {
-  pages.all_pages().filter(page => deal.holds(seat, page.chapter, page.trait))
+  pages.all_pages().filter(page => deal.holds(seat, page))
 }
 
 // What everyone does in a round, and which of the open pages they take in the break after it.
