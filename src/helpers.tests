@@ -23,7 +23,7 @@ pub fn after_studying(show: Show, seat: Seat, chapter: Chapter, others: [Page]) 
   var board = show.board
   for trait in Trait.all { board.deal.add(seat, Page { trait, chapter }) }
   for page in others { board.deal.add(seat, page) }
-  View { seat, notes: Notes.study(show.guide, board.deal, seat), board }
+  View { seat, notes: Notes.from_pages(show.guide, board.deal, seat), board }
 }
 
 // In show 7, the Kipkin is in the Woods, and has scales, fog, goose, spring, clocks and hopping.

@@ -72,7 +72,8 @@ pub type Notes {
     @whole_entries.has(creature) == every trait: Trait { @cells[creature][Int(trait)] is not none }
   }
 
-pub fn Notes.study(guide: Guide, deal: Deal, seat: Seat) -> Notes {
+// Copies out the pages that this contestant holds.
+pub fn Notes.from_pages(guide: Guide, deal: Deal, seat: Seat) -> Notes {
   // The notes hold what's on this contestant's pages, and nothing else.
   claim every creature: Creature, trait: Trait {
     result.value(creature, trait)

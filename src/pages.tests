@@ -27,7 +27,7 @@ test "notes copy the pages held, and leave the rest blank" (seed: Int, seat: Sea
   var rng = random.new(seed)
   guide = Guide.generate(edit rng)
   deal = Deal.shuffle(edit rng)
-  notes = Notes.study(guide, deal, seat)
+  notes = Notes.from_pages(guide, deal, seat)
   for creature in 0..creature_count {
     if deal.holds(seat, Page { trait, chapter: Chapter.all[creature / 5] }) {
       expect notes.value(creature, trait) == guide.value(creature, trait)

@@ -113,17 +113,17 @@ pub fn Show.view(self, seat: Seat) -> View {
   // Nobody's pages ever cross off the mystery creature.
   claim result.is_suspect(@mystery)
 
-  View { seat, notes: Notes.study(@guide, @board.deal, seat), board: @board }
+  View { seat, notes: Notes.from_pages(@guide, @board.deal, seat), board: @board }
 }
 
 // Returns the view that this contestant would have now, if there had been no study breaks.
 pub fn Show.view_from_first_pages(self, seat: Seat) -> View {
-  claim result.notes == Notes.study(@guide, @first_deal, seat)
+  claim result.notes == Notes.from_pages(@guide, @first_deal, seat)
   claim result.seat == seat and result.board == Board { ..@board, deal: @first_deal }
   claim result.is_suspect(@mystery)
 
   board = Board { ..@board, deal: @first_deal }
-  View { seat, notes: Notes.study(@guide, board.deal, seat), board }
+  View { seat, notes: Notes.from_pages(@guide, board.deal, seat), board }
 }
 
 // Two shows look the same to a contestant if they agree on the public events and on that
