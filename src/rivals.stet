@@ -44,9 +44,11 @@ pub fn guess(view: View) -> Creature? uses nothing {
 // Returns the clue that's expected to win this contestant the most, which is one that tells them
 // much and the others little.
 pub fn pick(view: View) -> Trait uses nothing {
+  deal = view.board.deal
+
   // Late in a round several clues can look worthless, and then the best-studied one is picked.
   view.board.hidden_traits().max_by(trait => {
-    (worth_of_clue(view, view.seat, trait, foresight), pages_held(view, view.seat, trait))
+    (worth_of_clue(view, view.seat, trait, foresight), deal.page_count(view.seat, trait))
   }) else panic("nobody is asked to pick when no clues are left")
 }
 
@@ -109,8 +111,9 @@ fn worth_of_next_clue(view: View, depth: Int) -> F64 {
   }
 
   // An opponent is expected to pick one of the traits that they've studied best.
+  deal = view.board.deal
   likely = hidden.filter(trait => {
-    hidden.all(other => pages_held(view, picker, other) <= pages_held(view, picker, trait))
+    hidden.all(other => deal.page_count(picker, other) <= deal.page_count(picker, trait))
   })
 
   likely.sum(trait => worth_of_clue(view, picker, trait, depth)) / F64(likely.size)
@@ -188,8 +191,4 @@ fn chance_of_value(view: View, creature: Creature, trait: Trait, value: Value) -
     some(known) => if known == value { 1.0 } else { 0.0 }
     none => 1.0 / F64(value_count)
   }
-}
-
-fn pages_held(view: View, seat: Seat, trait: Trait) -> Int {
-  view.board.deal.page_count(seat, trait)
 }

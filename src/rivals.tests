@@ -49,7 +49,7 @@ test "a rival opens with a trait on which they're the expert" {
   for seed in 0..50 {
     show = Show.new(seed)
     view = show.view(show.board.picker)
-    if pages_held(view, view.seat, pick(view)) == 3 { expert_picks += 1 }
+    if view.board.deal.page_count(view.seat, pick(view)) == 3 { expert_picks += 1 }
   }
 
   expect expert_picks >= 45

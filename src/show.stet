@@ -150,7 +150,6 @@ pub fn Show.reveal(edit self, trait: Trait) -> Clue {
   claim result.picker == old @board.picker
   claim @board.events == old @board.events + [:clue(result)]
   claim @board == Board { ..old @board, phase: :buzzing, events: @board.events }
-  claim @board.scores == old @board.scores
 
   clue = Clue { picker: @board.picker, trait, value: @guide.value(@mystery, trait) }
   @board.events.push(:clue(clue))
@@ -239,7 +238,6 @@ pub fn Show.has_rounds_left(self) -> Bool { @board.round_number() < round_count 
 
 pub fn Show.start_next_round(edit self) {
   require @board.is_over() and @has_rounds_left()
-  claim @board.scores == old @board.scores
   claim @board.earlier_answers == old @board.earlier_answers + [old @mystery]
   claim @board.events.is_empty()
   claim if @has_breaks {
