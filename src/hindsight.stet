@@ -1,6 +1,7 @@
 // Looks back on a round, to find when a contestant could have known the answer.
-import ./board { Board, Clue, penalty }
+import ./board { Board, Clue, Event, penalty }
 import ./guide { Creature, Guide, Trait, Value, creature_count, trait_count }
+import ./seats { Seat }
 import ./view { View }
 
 // Returns the view as it was at a moment in this round. Moment 0 is the round's start, and moment n
@@ -34,9 +35,33 @@ pub fn rewind(view: View, moment: Size) -> View {
   View { ..view, board: then }
 }
 
-// No clue, wrong answer or earlier round had ruled the creature out, though it may be a double.
-spec fn matched(view: View, moment: Int, creature: Creature) -> Bool {
-  not view.board.earlier_answers.has(creature) and every event in view.board.events[..moment] {
+// This contestant was sure at that moment of the round.
+spec fn could_know(view: View, moment: Int) -> Bool { is_sure(view, view.board.events[..moment]) }
+
+// This contestant would have been sure, if the host had gone on to reveal these traits.
+spec fn would_know(view: View, guide: Guide, answer: Creature, traits: [Trait]) -> Bool {
+  is_sure(view, view.board.events + clues_about(guide, answer, traits, view.seat))
+}
+
+spec fn clues_about(guide: Guide, answer: Creature, traits: [Trait], picker: Seat) -> [Event] {
+  traits.map(trait => Event.clue(Clue { picker, trait, value: guide.value(answer, trait) }))
+}
+
+// Just one creature is possible, for this contestant, in a round that has had these events.
+spec fn is_sure(view: View, events: [Event]) -> Bool {
+  any creature: Creature {
+    is_possible(view, events, creature)
+      and every other: Creature { other == creature or not is_possible(view, events, other) }
+  }
+}
+
+spec fn is_possible(view: View, events: [Event], creature: Creature) -> Bool {
+  fits(view, events, creature) and not is_double(view, events, creature)
+}
+
+// No clue, wrong answer or earlier round rules the creature out.
+spec fn fits(view: View, events: [Event], creature: Creature) -> Bool {
+  not view.board.earlier_answers.has(creature) and every event in events {
     match event {
       :clue(clue) => (view.notes.value(creature, clue.trait) else clue.value) == clue.value
       :miss(buzz) => buzz.guess != creature
@@ -44,48 +69,34 @@ spec fn matched(view: View, moment: Int, creature: Creature) -> Bool {
   }
 }
 
-// What the host had said of this trait by then.
-spec fn told(view: View, moment: Int, trait: Trait) -> Value? {
-  about =
-    view.board.events[..moment].first_where(event => event is :clue(clue) and clue.trait == trait)
-  if about is some(:clue(clue)) { some(clue.value) } else { none }
-}
-
-// With its blanks filled from these clues, the creature has the six traits of another in the notes.
-spec fn is_double(view: View, creature: Creature, clues: fn(Trait) -> Value?) -> Bool {
+// With its blanks filled from the clues, the creature has the six traits of another in the notes.
+spec fn is_double(view: View, events: [Event], creature: Creature) -> Bool {
   any other: Creature {
     other != creature and every trait: Trait {
       view.notes.value(other, trait) is not none
-        and view.notes.value(other, trait) == (view.notes.value(creature, trait) else clues(trait))
+        and view.notes.value(other, trait)
+          == (view.notes.value(creature, trait) else told(events, trait))
     }
   }
 }
 
-spec fn was_possible(view: View, moment: Int, creature: Creature) -> Bool {
-  matched(view, moment, creature)
-    and not is_double(view, creature, trait => told(view, moment, trait))
+// What the host has said of this trait.
+spec fn told(events: [Event], trait: Trait) -> Value? {
+  about = events.first_where(event => event is :clue(clue) and clue.trait == trait)
+  if about is some(:clue(clue)) { some(clue.value) } else { none }
 }
 
-// Just one creature fitted this contestant's pages and all that had happened.
-spec fn could_know(view: View, moment: Int) -> Bool {
-  any creature: Creature {
-    was_possible(view, moment, creature)
-      and every other: Creature { other == creature or not was_possible(view, moment, other) }
-  }
-}
+fn has_one_suspect(view: View) -> Bool {
+  claim result == is_sure(view, view.board.events)
 
-fn was_certain(view: View, moment: Size) -> Bool {
-  require moment <= view.board.events.size
-  claim result == could_know(view, moment)
-
-  suspects = rewind(view, moment).suspects()
+  suspects = view.suspects()
   prove every creature: Creature {
-    suspects.has(creature) == was_possible(view, moment, creature)
+    suspects.has(creature) == is_possible(view, view.board.events, creature)
   }
 
   // The first suspect is the one that fits, and a second shows that it isn't the only one.
-  prove if suspects.size > 0 { was_possible(view, moment, suspects[0]) }
-  prove if suspects.size > 1 { was_possible(view, moment, suspects[1]) }
+  prove if suspects.size > 0 { is_possible(view, view.board.events, suspects[0]) }
+  prove if suspects.size > 1 { is_possible(view, view.board.events, suspects[1]) }
   suspects.size == 1
 }
 
@@ -99,82 +110,22 @@ pub fn first_certain_moment(view: View) -> Size? {
   }
 
   for moment in 0..=view.board.events.size {
-    if was_certain(view, moment) { return moment }
+    if has_one_suspect(rewind(view, moment)) { return moment }
   }
 
   none
 }
 
-// The creature would still be a suspect after the host had given these clues as well.
-spec fn would_fit(
-  view: View,
-  guide: Guide,
-  answer: Creature,
-  traits: [Trait],
-  creature: Creature,
-) -> Bool {
-  would_match(view, guide, answer, traits, creature)
-    and not is_double(view, creature, trait => would_be_told(view, guide, answer, traits, trait))
-}
-
-spec fn would_match(
-  view: View,
-  guide: Guide,
-  answer: Creature,
-  traits: [Trait],
-  creature: Creature,
-) -> Bool {
-  matched(view, view.board.events.size, creature) and every trait in traits {
-    (view.notes.value(creature, trait) else guide.value(answer, trait))
-      == guide.value(answer, trait)
-  }
-}
-
-spec fn would_be_told(
-  view: View,
-  guide: Guide,
-  answer: Creature,
-  traits: [Trait],
-  trait: Trait,
-) -> Value? {
-  told(view, view.board.events.size, trait)
-    else if traits.has(trait) { some(guide.value(answer, trait)) } else { none }
-}
-
-spec fn would_know(view: View, guide: Guide, answer: Creature, traits: [Trait]) -> Bool {
-  any creature: Creature {
-    would_fit(view, guide, answer, traits, creature) and every other: Creature {
-      other == creature or not would_fit(view, guide, answer, traits, other)
-    }
-  }
-}
-
-fn would_be_certain(view: View, guide: Guide, answer: Creature, traits: [Trait]) -> Bool {
+fn has_one_suspect_after(view: View, guide: Guide, answer: Creature, traits: [Trait]) -> Bool {
   claim result == would_know(view, guide, answer, traits)
 
   var imagined = view
-  for at, trait in traits {
-    invariant every creature: Creature {
-      matched(imagined, imagined.board.events.size, creature)
-        == would_match(view, guide, answer, traits[..at], creature)
-    }
-
-    invariant every asked: Trait {
-      imagined.board.revealed(asked) == would_be_told(view, guide, answer, traits[..at], asked)
-    }
-
+  for trait in traits {
     clue = Clue { picker: view.seat, trait, value: guide.value(answer, trait) }
     imagined.board.events.push(:clue(clue))
   }
 
-  suspects = imagined.suspects()
-  prove every creature: Creature {
-    suspects.has(creature) == would_fit(view, guide, answer, traits, creature)
-  }
-
-  prove if suspects.size > 0 { would_fit(view, guide, answer, traits, suspects[0]) }
-  prove if suspects.size > 1 { would_fit(view, guide, answer, traits, suspects[1]) }
-  suspects.size == 1
+  has_one_suspect(imagined)
 }
 
 // Any set of traits, as a yes or a no for each.
@@ -200,7 +151,7 @@ pub fn missing_clues(view: View, guide: Guide, answer: Creature) -> List<Trait>?
   }
 
   enough = subsets(view.board.hidden_traits())
-    .filter(traits => would_be_certain(view, guide, answer, traits))
+    .filter(traits => has_one_suspect_after(view, guide, answer, traits))
   enough.min_by(traits => traits.size)
 }
 
@@ -216,23 +167,31 @@ pub proof fn all_clues_settle_a_whole_entry(view: View, guide: Guide, answer: Cr
   claim missing_clues(view, guide, answer) is not none
 
   spec all = chosen(view.board.hidden_traits(), [true; trait_count])
-  prove matched(view, view.board.events.size, answer)
+  spec clues = clues_about(guide, answer, all, view.seat)
+  spec events = view.board.events + clues
+  prove fits(view, view.board.events, answer)
+  prove fits(view, events, answer)
   prove every trait: Trait {
-    would_be_told(view, guide, answer, all, trait) == guide.value(answer, trait)
+    all.has(trait) or view.board.events.any(event => event is :clue(clue) and clue.trait == trait)
   }
 
-  prove would_match(view, guide, answer, all, answer)
-  prove would_fit(view, guide, answer, all, answer)
+  prove every trait in all {
+    clues.any(event => event is :clue(clue) and clue.trait == trait)
+  }
+
+  prove every trait: Trait {
+    events.any(event => event is :clue(clue) and clue.trait == trait)
+  }
+
+  prove every trait: Trait { told(events, trait) == guide.value(answer, trait) }
+  prove is_possible(view, events, answer)
   prove every other: Creature, trait: Trait {
-    if would_match(view, guide, answer, all, other) {
+    if fits(view, events, other) {
       (view.notes.value(other, trait) else guide.value(answer, trait)) == guide.value(answer, trait)
     }
   }
 
-  prove every other: Creature {
-    other == answer or not would_fit(view, guide, answer, all, other)
-  }
-
+  prove every other: Creature { other == answer or not is_possible(view, events, other) }
   prove would_know(view, guide, answer, all)
 }
 
