@@ -1,10 +1,10 @@
 """Works out what each study break should print, from the scores, the pages and what was typed.
 
-This is a slow, plain model of the rules in NOTES.md. A page is a trait and a chapter.
+This is a slow, plain model of the game's rules. A page is a trait and a chapter.
 """
 import re
 
-from recaps import CHAPTERS, SEATS, TRAITS, cells, mention
+from rounds import CHAPTERS, SEATS, TRAITS, cells, mention
 
 PAGES = [(trait, chapter) for trait in TRAITS for chapter in CHAPTERS]
 BEFORE = {"You": "Otto", "Juno": "You", "Otto": "Juno"}
