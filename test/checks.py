@@ -3,8 +3,8 @@ import re
 
 from breaks import check_break, check_pages_tables
 from recaps import check_recap
-from rounds import (ROW, SEATS, TRAITS, Miss, Round, clue_count, does, notes_from, percent,
-                    read_pages)
+from rounds import (ANSWER, ROW, SEATS, TRAITS, Clue, Miss, Round, clue_count, does, notes_from,
+                    percent, read_pages)
 
 # The verbs that a contestant may have: the form for you or for several, and the form for one rival.
 VERBS = {verb: verb + "s" for verb in "face leave lose pick say share win".split()}
@@ -12,41 +12,49 @@ VERBS |= {verb: verb for verb in "can't could gambled missed needed won would".s
 VERBS |= {"were": "was", "have": "has", "study": "studies"}
 
 
-def check_round(text, guide):
-    answer = re.search(r"It was the (\w+)\.", text)[1]
-    out, order, picker = set(), [], None
-    for line in text.split("Recap:")[0].splitlines():
-        if clue := re.match(r'Clue \d, .* (\w+) picks? (\w+): ".* (\w+)\."', line):
-            assert guide[answer][TRAITS.index(clue[2])] == clue[3], line
-            assert picker is None or clue[1] == order[0], line
-            picker = clue[1]
-        elif line.startswith("Buzzer order:"):
-            order = re.findall("You|Juno|Otto", line.title())
-            around = (SEATS * 2)[SEATS.index(picker) + 1:][:3]
-            assert order == [seat for seat in around if seat not in out], line
-        elif "at once" in line:
-            buzzers = re.findall("You|Juno|Otto", line.title())
-            first = min(buzzers, key=order.index)
-            assert f"{line}\n{first} say" in text, line
-        elif buzz := re.search(r'(\w+) says? "(\w+)!"', line):
-            assert buzz[1] not in out, line
-            verdict = "Right" if buzz[2] == answer else "Wrong"
-            assert f"{line}\n{verdict}! {buzz[1]} " in text, line
-            out.add(buzz[1])
+def check_host_is_truthful(round_):
+    """Every clue is true, and an answer is called right just when it is."""
+    for event in round_.events:
+        if isinstance(event, Clue):
+            assert event.word == round_.guide[round_.answer][TRAITS.index(event.trait)], event
 
-    for suspects in re.findall(r"MYSTERY.*?\n\n", text, re.S):
-        assert f" {answer} " in suspects, suspects
+    answered = [turn for turn in round_.turns if turn.answerer]
+    assert len(answered) == len(ANSWER.findall(round_.play)), round_.play
+    for turn in answered:
+        verdict = "Right" if turn.guess == round_.answer else "Wrong"
+        assert f'"{turn.guess}!"\n{verdict}! {turn.answerer} ' in turn.text, turn.text
+
+
+def check_buzzer_order(round_):
+    """The order rotates with the pick, leaves out whoever is out, and decides who answers."""
+    assert len(round_.turns) == round_.play.count("Buzzer order:"), round_.play
+    out = set()
+    for turn in round_.turns:
+        around = (SEATS * 2)[SEATS.index(turn.picker) + 1:][:3]
+        assert turn.order == [seat for seat in around if seat not in out], turn.text
+        assert turn.answerer == min(turn.buzzers, key=turn.order.index, default=None), turn.text
+        if len(turn.buzzers) > 1:
+            assert f"so the order decides.\n{turn.answerer} say" in turn.text, turn.text
+        out.add(turn.answerer)
+
+    # Every clue opens the buzzers, and whoever was then first in the order picks the next one.
+    counts = {clue_count(turn.events) for turn in round_.turns}
+    assert len(counts) == clue_count(round_.events), round_.play
+    for earlier, turn in zip(round_.turns, round_.turns[1:]):
+        if clue_count(turn.events) > clue_count(earlier.events):
+            assert turn.picker == earlier.order[0], turn.text
 
 
 def check_your_screens(round_):
     """Your suspects and odds follow from your pages, and the host reads out the true entry."""
-    for table in re.finditer(r"MYSTERY(.*)\n((?:.+\n)+)", round_.play):
+    for table in re.finditer(r"MYSTERY(.*)\n((?:.+\n)*)", round_.play):
         events = round_.events_before(table.start())
         said = {event.trait: event.word for event in events if not isinstance(event, Miss)}
         assert table[1].split() == [said.get(trait, "?").upper() for trait in TRAITS], table[0]
         shown = [(name, row.split()[-1]) for name, row in ROW.findall(table[2])]
         odds = round_.odds("You", events)
         assert shown == [(name, percent(odds[name])) for name in odds], table[0]
+        assert round_.answer in dict(shown), table[0]
 
     entry = re.search(r"It was the .*\n(.*\n.*)", round_.play)[1]
     assert tuple(re.findall(r"(\w+)(?:,|\.| and)", entry)) == round_.guide[round_.answer], entry
@@ -57,20 +65,15 @@ def check_moves(round_):
     for typed, picked in re.findall(r">(\w+)\n\nClue .* You pick (\w+):", round_.play):
         assert typed == picked, (typed, picked)
 
-    for turn in re.finditer(r"Buzzer order: (.*?)\n(.*?)(Nobody buzzes|Right!|Wrong!)",
-                            round_.play, re.S):
-        events = round_.events_before(turn.start())
-        order = re.findall("You|Juno|Otto", turn[1].title())
-        typed = re.findall(r"^>(.*)", turn[2], re.M)
-        assert len(typed) == order.count("You"), turn[0]
-        buzzers = re.findall("You|Juno|Otto", turn[2].partition("BZZT!")[2].title())
-        assert ("You" in buzzers) == any(typed), turn[0]
-        for seat in set(order) - {"You"}:
-            assert seat in buzzers or not round_.is_sure(seat, events), turn[0]
-        if buzz := re.search(r'(\w+) says? "(\w+)!"', turn[2]):
-            odds = round_.odds(buzz[1], events)
+    for turn in round_.turns:
+        assert len(turn.typed) == turn.order.count("You"), turn.text
+        assert ("You" in turn.buzzers) == any(turn.typed), turn.text
+        for seat in set(turn.order) - {"You"}:
+            assert seat in turn.buzzers or not round_.is_sure(seat, turn.events), turn.text
+        if turn.answerer:
+            odds = round_.odds(turn.answerer, turn.events)
             best = [name for name in odds if odds[name] == max(odds.values())]
-            assert buzz[2] in (typed if buzz[1] == "You" else best), turn[0]
+            assert turn.guess in (turn.typed if turn.answerer == "You" else best), turn.text
 
 
 def check_scores(round_, scores):
@@ -127,9 +130,10 @@ def check_show(transcript, has_breaks=False):
     for text in texts:
         text, *study_break = re.split("(?=Study break:)", text)
         check_your_pages(text.split("The host opens")[0], held, guide)
-        check_round(text, guide)
         answers = [earlier.answer for earlier in rounds]
         round_ = Round(text, guide, notes_from(held, guide), answers)
+        check_host_is_truthful(round_)
+        check_buzzer_order(round_)
         check_your_screens(round_)
         check_moves(round_)
         check_scores(round_, scores)

@@ -10,6 +10,7 @@ TRAITS = ["Coat", "Diet", "Voice", "Tail", "Lair", "Gait"]
 SEATS = ["You", "Juno", "Otto"]
 CHAPTERS = ["Marsh", "Woods", "Peaks"]
 ROW = re.compile(r"^  (?:Marsh|Woods|Peaks)? +\d+  (\w+) +(.*)$", re.M)
+ANSWER = re.compile(r'(\w+) says? "(\w+)!"')
 
 Clue = namedtuple("Clue", "picker trait word")
 Miss = namedtuple("Miss", "seat name")
@@ -54,12 +55,32 @@ def notes_from(held, guide):
             for seat in SEATS}
 
 
+def seats_in(text):
+    return re.findall("|".join(SEATS), text.title())
+
+
+class BuzzerTurn:
+    """One opening of the buzzers, from the announced order to the host's verdict."""
+
+    def __init__(self, text, events):
+        self.text, self.events = text, events
+        self.picker = [event.picker for event in events if isinstance(event, Clue)][-1]
+        self.order = seats_in(text.splitlines()[0])
+        self.typed = re.findall(r"^>(.*)", text, re.M)
+        self.buzzers = seats_in("".join(re.findall("BZZT!.*", text)))
+        answer = ANSWER.search(text)
+        self.answerer, self.guess = answer.groups() if answer else (None, None)
+
+
 class Round:
     def __init__(self, text, guide, notes, earlier_answers):
         self.guide, self.notes, self.earlier_answers = guide, notes, earlier_answers
         self.play, self.recap = text.split("Recap:")
         self.answer = re.search(r"It was the (\w+)\.", self.play)[1]
         self.events = self.events_before(len(self.play))
+        turns = re.finditer(r"Buzzer order: .*?(Nobody buzzes|Right!|Wrong!)[^\n]*",
+                            self.play, re.S)
+        self.turns = [BuzzerTurn(turn[0], self.events_before(turn.start())) for turn in turns]
         winning = re.search(rf'(\w+) says? "{self.answer}!"', self.play)
         self.winner = winning and winning[1]
 
@@ -69,7 +90,7 @@ class Round:
         for line in self.play[:position].splitlines():
             if clue := re.match(r'Clue \d, .* (\w+) picks? (\w+): ".* (\w+)\."', line):
                 events.append(Clue(*clue.groups()))
-            elif (buzz := re.search(r'(\w+) says? "(\w+)!"', line)) and buzz[2] != self.answer:
+            elif (buzz := ANSWER.search(line)) and buzz[2] != self.answer:
                 events.append(Miss(*buzz.groups()))
         return events
 
