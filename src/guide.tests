@@ -21,10 +21,7 @@ test "the seed decides the guide" {
   expect guide_for(1).names != guide_for(2).names
 }
 
-test "a guest replaces creature 15, unless it's the double of another" (
-  seed: Int,
-  profile: Profile,
-) {
+test "a guest replaces creature 15, unless it clashes with another" (seed: Int, profile: Profile) {
   before = guide_for(seed)
   var guide = guide_for(seed)
   guest = Guest { name: "Ace", profile }

@@ -28,7 +28,7 @@ done
 # With no seed and no input, it starts some show and leaves politely.
 "$PROGRAM" < /dev/null | grep -q 'You leave the studio'
 
-# With no seed, a guest always gets a show. Some 6 in 300 seeds would have its double.
+# With no seed, a guest always gets a show. Some 6 in 300 seeds would clash with it.
 for _ in $(seq 300); do
   "$PROGRAM" --guest "Wuzzle,$words" < /dev/null > out
   grep -q "Tonight's guest is the Wuzzle" out
