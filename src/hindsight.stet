@@ -84,8 +84,10 @@ fn has_one_suspect(view: View) -> Bool {
     suspects.has(creature) == is_possible(view, view.board.events, creature)
   }
 
-  // The first suspect is the one that fits, and a second shows that it isn't the only one.
+  // The first suspect is the one that is possible.
   prove if suspects.size > 0 { is_possible(view, view.board.events, suspects[0]) }
+
+  // A second suspect shows that it isn't the only one.
   prove if suspects.size > 1 { is_possible(view, view.board.events, suspects[1]) }
   suspects.size == 1
 }
