@@ -20,6 +20,7 @@ def check_host_is_truthful(round_):
 
     answered = [turn for turn in round_.turns if turn.answerer]
     assert len(answered) == len(ANSWER.findall(round_.play)), round_.play
+    assert len(answered) == round_.play.count("BZZT!"), round_.play
     for turn in answered:
         verdict = "Right" if turn.guess == round_.answer else "Wrong"
         assert f'"{turn.guess}!"\n{verdict}! {turn.answerer} ' in turn.text, turn.text

@@ -34,7 +34,8 @@ def play(options, player, student=None):
             transcript += answer(game, player(leads=leads))
         elif line.startswith("Study which page?"):
             transcript += answer(game, student())
-    assert game.wait() == 0
+    game.communicate()
+    assert game.returncode == 0
     return transcript
 
 
