@@ -65,7 +65,7 @@ With `--study`:
 - A break follows the round's scores, and begins by announcing its turns.
 - The round's winner counts in deciding last place, so nobody has a second turn if the winner is
   last, or level for last.
-- With no page open to take, a turn is lost, and nothing is asked. With just one, you're still asked.
+- You aren't asked for a page if none is open, but you are if just one is.
 - Where the rivals' rule ties, they take the chapter with most creatures left, then the earlier
   trait, then the earlier chapter. A creature is left until it has been an answer, so the answer
   just given isn't.
@@ -75,6 +75,8 @@ With `--study`:
 - A page that you hold, a page taken in this break, and any other line each get their own message,
   in that order, and cost nothing. Only the prompt is repeated.
 - A new page counts at once, even for the rivals' choices in the same break.
+- Where someone could have known, the recap adds how many suspects their first nine pages would have
+  left at that moment, if that's more than one.
 
 With `--guest`:
 - The welcome names the guest in a paragraph before the rules. `help` doesn't repeat it.

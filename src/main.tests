@@ -351,6 +351,8 @@ test "spaces aren't blamed for anything else" with scenarios {
 // Each row has the options, what's typed, and the start of the SHA-256 of all that's printed.
 test "the owner's cases are printed word for word" with scenarios {
   (options, typed, digest) = each(
+    // The first round in README.md
+    ("--seed 7", "/voice/kip/quit/", "492660cfbab0"),
     // A buzz on an earlier answer
     ("--seed 1", "/2//coat/2/quit/", "ead49f365b0f"),
     // A repeated pick, and a last pick that's made for you
